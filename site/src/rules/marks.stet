@@ -1,0 +1,52 @@
+// What's known about a panel. A list of marks stands for a whole shell, or for one band of it.
+pub type Mark = undecided | solid | open
+
+pub table Mark.opposite(self) -> Mark {
+  :undecided => :undecided
+  :solid     => :open
+  :open      => :solid
+}
+
+// `later` has every decision that `marks` has, and perhaps more.
+pub spec fn keeps(later: [Mark], marks: [Mark]) -> Bool {
+  later.size == marks.size
+    and every i in 0..marks.size { marks[i] == :undecided or later[i] == marks[i] }
+}
+
+// `finished` is one way to decide all that `marks` leaves undecided.
+pub spec fn completes(finished: [Mark], marks: [Mark]) -> Bool {
+  keeps(finished, marks) and every i in 0..finished.size { finished[i] != :undecided }
+}
+
+// Decides every undecided panel in the same way.
+pub fn filled(marks: [Mark], rest: Mark) -> List<Mark> {
+  claim result.size == marks.size
+  claim every i in 0..marks.size {
+    result[i] == if marks[i] == :undecided { rest } else { marks[i] }
+  }
+
+  marks.map(mark => if mark == :undecided { rest } else { mark })
+}
+
+// Writes a character for each panel: # if it's solid, o if it's open and . if it's undecided.
+pub fn spell(marks: [Mark]) -> Text {
+  marks
+    .map(mark => match mark {
+      :solid => "#"
+      :open => "o"
+      :undecided => "."
+    })
+    .join("")
+}
+
+pub fn parse(text: Str) -> List<Mark> {
+  text.bytes.map(letter => match letter {
+    '#' => Mark.solid
+    'o' => :open
+    else => :undecided
+  })
+}
+
+test "marks read back as they were written" (marks: List<Mark>) {
+  expect parse(spell(marks)) == marks
+}
