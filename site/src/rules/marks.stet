@@ -18,6 +18,15 @@ pub spec fn completes(finished: [Mark], marks: [Mark]) -> Bool {
   keeps(finished, marks) and every i in 0..finished.size { finished[i] != :undecided }
 }
 
+pub fn with_mark(marks: [Mark], at: Size, mark: Mark) -> List<Mark> {
+  require at < marks.size
+  claim result == marks.with_item_at(at, mark)
+
+  var changed = marks.list()
+  changed[at] = mark
+  changed
+}
+
 // Decides every undecided panel in the same way.
 pub fn filled(marks: [Mark], rest: Mark) -> List<Mark> {
   claim result.size == marks.size
