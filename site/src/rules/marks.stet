@@ -27,6 +27,18 @@ pub fn with_mark(marks: [Mark], at: Size, mark: Mark) -> List<Mark> {
   changed
 }
 
+// The positions that have this mark, in order.
+pub fn positions(marks: [Mark], wanted: Mark) -> List<Size> {
+  claim every at in result { at < marks.size and marks[at] == wanted }
+
+  var found = List<Size>()
+  for at, mark in marks {
+    if mark == wanted { found.push(at) }
+  }
+
+  found
+}
+
 // Decides every undecided panel in the same way.
 pub fn filled(marks: [Mark], rest: Mark) -> List<Mark> {
   claim result.size == marks.size

@@ -1,0 +1,138 @@
+// Which panels touch, and whether the solid ones hold together.
+import ./marks { Mark, completes, positions }
+
+// For each panel, the panels that share an edge with it.
+pub type Joins { pub readonly neighbors: List<List<Size>> }
+  claim are_mutual(@neighbors)
+
+fn are_mutual(neighbors: [List<Size>]) -> Bool {
+  every panel in 0..neighbors.size {
+    neighbors[panel].all(other => other < neighbors.size and neighbors[other].has(panel))
+  }
+}
+
+pub fn Joins.of(take neighbors: List<List<Size>>) -> Joins? {
+  if are_mutual(neighbors) { Joins { neighbors } } else { none }
+}
+
+pub fn Joins.panel_count(self) -> Size { @neighbors.size }
+
+// `side` sorts the panels into two groups, and no solid panel touches a solid one of the other
+// group.
+pub spec fn Joins.is_clean_cut(self, shell: [Mark], side: [Bool]) -> Bool {
+  side.size == @neighbors.size
+    and shell.size == @neighbors.size
+    and every panel in 0..@neighbors.size {
+      every other in @neighbors[panel] {
+        if shell[panel] == :solid and shell[other] == :solid { side[panel] == side[other] }
+      }
+    }
+}
+
+// This is what "connected" means: a clean cut always leaves all the solid panels on one side.
+pub spec fn Joins.is_one_piece(self, shell: [Mark]) -> Bool {
+  every side: List<Bool> {
+    if @is_clean_cut(shell, side) {
+      every a in 0..shell.size {
+        every b in 0..shell.size {
+          if shell[a] == :solid and shell[b] == :solid { side[a] == side[b] }
+        }
+      }
+    }
+  }
+}
+
+// Whether the windows have already parted two solid panels, however the rest is decided.
+pub fn Joins.is_split(self, marks: [Mark]) -> Bool {
+  require marks.size == @neighbors.size
+  claim if result {
+    every shell: List<Mark> { not (completes(shell, marks) and @is_one_piece(shell)) }
+  }
+
+  claim if not marks.has(:undecided) { result == not @is_one_piece(marks) }
+
+  start = marks.find(:solid) else return false
+  reached = @reach(marks, start)
+  for panel, mark in marks {
+    if mark == :solid and not reached[panel] {
+      prove every shell: List<Mark> {
+        if completes(shell, marks) { @is_clean_cut(shell, reached) }
+      }
+
+      return true
+    }
+  }
+
+  false
+}
+
+// For each panel, whether there's a way to it from `start` that crosses no window.
+pub fn Joins.reach(self, marks: [Mark], start: Size) -> List<Bool> {
+  require marks.size == @neighbors.size and start < marks.size and marks[start] != :open
+  claim result.size == marks.size and result[start]
+  claim every panel in 0..marks.size {
+    if result[panel] { @has_spread(marks, result, panel) }
+  }
+
+  claim @is_attached(marks, result, start)
+
+  var reached = List.filled(marks.size, false), waiting: List<Size> = [start]
+  reached[start] = true
+  while waiting.pop() is some(panel) {
+    invariant reached.size == marks.size and reached[start] and @is_attached(marks, reached, start)
+    invariant every at in waiting { at < marks.size and reached[at] }
+    invariant every at in 0..marks.size {
+      if reached[at] { waiting.has(at) or @has_spread(marks, reached, at) }
+    }
+
+    for done, other in @neighbors[panel] {
+      invariant reached.size == marks.size and reached[start] and reached[panel]
+      invariant @is_attached(marks, reached, start)
+      invariant every at in waiting { at < marks.size and reached[at] }
+      invariant every at in 0..marks.size {
+        if reached[at] and at != panel { waiting.has(at) or @has_spread(marks, reached, at) }
+      }
+
+      invariant every at in @neighbors[panel][..done] { marks[at] == :open or reached[at] }
+
+      if marks[other] == :open or reached[other] { continue }
+      reached[other] = true
+      waiting.push(other)
+    }
+  }
+
+  reached
+}
+
+spec fn Joins.has_spread(self, marks: [Mark], reached: [Bool], panel: Int) -> Bool {
+  every other in @neighbors[panel] { marks[other] == :open or reached[other] }
+}
+
+// No window has been reached, and no clean cut of a finished shell parts `start` from what has.
+spec fn Joins.is_attached(self, marks: [Mark], reached: [Bool], start: Int) -> Bool {
+  (every panel in 0..marks.size {
+    if reached[panel] { marks[panel] != :open }
+  })
+    and every side: List<Bool> {
+      if not marks.has(:undecided) and @is_clean_cut(marks, side) {
+        every panel in 0..marks.size {
+          if reached[panel] { side[panel] == side[start] }
+        }
+      }
+    }
+}
+
+// The solid panels that are cut off from the part of the shell that has the most of them.
+pub fn Joins.strays(self, marks: [Mark]) -> List<Size> {
+  var unseen = positions(marks, :solid)
+  var pieces = List<List<Size>>()
+  while unseen.first() is some(start) {
+    reached = @reach(marks, start)
+    pieces.push(unseen.filter(panel => reached[panel]))
+    unseen.retain(panel => not reached[panel])
+  }
+
+  pieces.sort_by(piece => piece.size)
+  _ = pieces.pop()
+  pieces.flat_map(piece => piece)
+}
