@@ -1,0 +1,117 @@
+// Solves a puzzle as a person would, by steps that each have a reason. It never guesses.
+import ./clue { Breach, find_breach, layouts }
+import ./marks { Mark, completes, keeps, positions, with_mark }
+import ./plan { Band, Plan }
+
+pub type Reason =
+  // The other mark would plainly break this band's clue.
+  | breach(band: Size, breach: Breach)
+  // The other mark would leave the solid panels in two pieces.
+  | split
+  // This band has only a few layouts left, and they all agree.
+  | layouts(band: Size)
+
+pub data Step { panel: Size, mark: Mark, reason: Reason }
+
+// Nobody is asked to list a band's layouts while it has more undecided panels than this.
+const most_undecided_to_list = 8
+
+// The step decides a new panel, and every solution that follows from `marks` agrees with it.
+pub spec fn is_forced(plan: Plan, marks: [Mark], step: Step) -> Bool {
+  step.panel < marks.size
+    and marks[step.panel] == :undecided
+    and step.mark != :undecided
+    and every shell: List<Mark> {
+      if plan.is_solution(shell) and keeps(shell, marks) { shell[step.panel] == step.mark }
+    }
+}
+
+// Takes steps until there are none left. The solver compares at most `most_layouts` of one band.
+pub fn deduce(plan: Plan, givens: [Mark], most_layouts: Size) -> List<Mark> {
+  require givens.size == plan.panel_count()
+  claim keeps(result, givens)
+  claim every shell: List<Mark> {
+    if plan.is_solution(shell) and keeps(shell, givens) { keeps(shell, result) }
+  }
+
+  var marks = givens.list()
+  loop {
+    steps = next_steps(plan, marks, most_layouts)
+    if steps.is_empty() { return marks }
+    for step in steps { marks[step.panel] = step.mark }
+  }
+}
+
+// The steps that can be taken now, of the easiest kind that there is.
+pub fn next_steps(plan: Plan, marks: [Mark], most_layouts: Size) -> List<Step> {
+  require marks.size == plan.panel_count()
+  claim every step in result { is_forced(plan, marks, step) }
+
+  var steps = List<Step>()
+  for band in 0..plan.bands.size { steps.append(breach_steps(plan, marks, band)) }
+  if steps.is_empty() { steps = split_steps(plan, marks) }
+  if steps.is_empty() {
+    for band in 0..plan.bands.size { steps.append(layout_steps(plan, marks, band, most_layouts)) }
+  }
+
+  steps
+}
+
+fn breach_steps(plan: Plan, marks: [Mark], index: Size) -> List<Step> {
+  proved require marks.size == plan.panel_count() and index < plan.bands.size
+  claim every step in result { is_forced(plan, marks, step) }
+
+  band = plan.bands[index]
+  ring = band.ring(marks)
+  var steps = List<Step>()
+  for at in positions(ring, :undecided) {
+    for wrong in [Mark.solid, Mark.open] {
+      breach = find_breach(with_mark(ring, at, wrong), band.clue) else continue
+      steps.push(Step {
+        panel: band.panels[at],
+        mark: wrong.opposite(),
+        reason: :breach(index, breach),
+      })
+    }
+  }
+
+  steps
+}
+
+fn split_steps(plan: Plan, marks: [Mark]) -> List<Step> {
+  proved require marks.size == plan.panel_count()
+  claim every step in result { is_forced(plan, marks, step) }
+
+  var steps = List<Step>()
+  for panel in positions(marks, :undecided) {
+    for wrong in [Mark.solid, Mark.open] {
+      if plan.joins.is_split(with_mark(marks, panel, wrong)) {
+        steps.push(Step { panel, mark: wrong.opposite(), reason: :split })
+      }
+    }
+  }
+
+  steps
+}
+
+fn layout_steps(plan: Plan, marks: [Mark], index: Size, most_layouts: Size) -> List<Step> {
+  proved require marks.size == plan.panel_count() and index < plan.bands.size
+  claim every step in result { is_forced(plan, marks, step) }
+
+  band = plan.bands[index]
+  ring = band.ring(marks)
+  undecided = positions(ring, :undecided)
+  if undecided.size > most_undecided_to_list { return [] }
+  ways = layouts(ring, band.clue)
+  if not (1 <= ways.size <= most_layouts) { return [] }
+
+  var steps = List<Step>()
+  for at in undecided {
+    mark = ways[0][at]
+    if ways.all(way => way[at] == mark) {
+      steps.push(Step { panel: band.panels[at], mark, reason: :layouts(index) })
+    }
+  }
+
+  steps
+}
