@@ -1,0 +1,106 @@
+// A puzzle that's being played.
+import extra/undo
+import ./clue { Breach, cannot_give, find_breach }
+import ./daylight { gives }
+import ./marks { Mark, keeps, with_mark }
+import ./plan { Band }
+import ./puzzle { Puzzle }
+
+pub type Game {
+  pub readonly puzzle: Puzzle,
+  pub readonly marks: List<Mark>,
+  history: undo.History<List<Mark>>,
+}
+  // Nothing that the player does, and no saved game, changes a panel that was given.
+  claim keeps(@marks, @puzzle.givens)
+
+// `saved` may be anything at all. It's ignored if it can't have come from this puzzle.
+pub fn Game.new(take puzzle: Puzzle, saved: [Mark] = []) -> Game {
+  claim result.marks == if keeps(saved, puzzle.givens) { saved } else { puzzle.givens }
+
+  marks = if fits(saved, puzzle) { saved.list() } else { copy puzzle.givens }
+  Game { puzzle, marks, history: undo.History<List<Mark>>.new() }
+}
+
+fn fits(marks: [Mark], puzzle: Puzzle) -> Bool {
+  marks.size == puzzle.givens.size and every at in 0..marks.size {
+    puzzle.givens[at] is :undecided or marks[at] == puzzle.givens[at]
+  }
+}
+
+pub fn Game.is_given(self, panel: Size) -> Bool { @puzzle.givens[panel] != :undecided }
+
+// It's judged by the rules, and not by a look at the answer, though the two always agree.
+pub fn Game.is_solved(self) -> Bool {
+  claim result == @puzzle.plan.is_solution(@marks)
+  claim result == (@marks == @puzzle.solution)
+
+  @puzzle.plan.is_solved_by(@marks)
+}
+
+// A solved shell takes no more marks, so that a stray click can't spoil it.
+pub fn Game.mark(edit self, panel: Size, mark: Mark) {
+  require panel < @marks.size
+  claim @marks
+    == if old @is_given(panel) or old @is_solved() {
+      old @marks
+    } else {
+      old @marks.with_item_at(panel, mark)
+    }
+
+  if @is_given(panel) or @is_solved() { return }
+  @change_to(with_mark(@marks, panel, mark))
+}
+
+pub fn Game.start_over(edit self) {
+  claim @marks == @puzzle.givens
+
+  @change_to(copy @puzzle.givens)
+}
+
+fn Game.change_to(edit self, take marks: List<Mark>) {
+  proved require keeps(marks, @puzzle.givens)
+
+  if marks != @marks { @history.record(replace(edit @marks, marks)) }
+}
+
+pub fn Game.can_undo(self) -> Bool { @history.can_undo() }
+pub fn Game.can_redo(self) -> Bool { @history.can_redo() }
+
+pub fn Game.undo(edit self) {
+  var marks = @marks
+  @history.undo(edit marks)
+  @bring_back(marks)
+}
+
+pub fn Game.redo(edit self) {
+  var marks = @marks
+  @history.redo(edit marks)
+  @bring_back(marks)
+}
+
+fn Game.bring_back(edit self, take marks: List<Mark>) {
+  if not fits(marks, @puzzle) { panic("the history only holds this game's marks") }
+  @marks = marks
+}
+
+// How a planet's promise stands.
+pub type Promise = pending | kept | broken(Breach)
+
+pub fn promise(band: Band, marks: [Mark]) -> Promise {
+  spec ring = band.under(marks)
+  claim (result is :kept) == (not ring.has(:undecided) and gives(ring, band.clue))
+  claim if result is :broken(_) { cannot_give(ring, band.clue) }
+  claim if result is :pending { ring.has(:undecided) }
+
+  passed = band.ring(marks)
+  if find_breach(passed, band.clue) is some(breach) { return :broken(breach) }
+  if passed.has(:undecided) { :pending } else { :kept }
+}
+
+// A player who has made no mistake is never told of one.
+pub proof fn right_marks_raise_no_alarm(game: Game) {
+  require keeps(game.puzzle.solution, game.marks)
+  claim every band in game.puzzle.plan.bands { promise(band, game.marks) is not :broken(_) }
+  claim not game.puzzle.plan.joins.is_split(game.marks)
+}
