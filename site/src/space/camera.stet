@@ -6,12 +6,20 @@ import ./point { Point, point }
 // After a turn, x is to the right, y is up and z is toward the player.
 pub type Turn = Quat<F64>
 
+// The shell starts a little askew, so that it looks like a ball and not a badge.
+pub const first_turn: Turn = Quat.from_rotation_vector(point(0.35, -0.25, 0.1))
+
 // A position on a canvas, in CSS pixels from its top left corner.
 pub type Pixel = Vec2<F64>
 
 // The map shows the far side as if the near side were glass, so a band that goes over the globe's
 // edge comes onto the map from the same direction.
-pub type Lens = globe | map
+// The room is the canvas's shorter side, in the disk's diameters. The globe leaves some for
+// planets.
+pub table Lens | room: F64 {
+  globe        | 1.25
+  map          | 1.02
+}
 
 // The map reaches this many radians from its middle. That's past the globe's edge, where panels are
 // too thin to read.
@@ -25,12 +33,11 @@ pub type Camera {
   rotation: Mat3<F64>,
 }
 
-// `room` is the canvas's shorter side, in the disk's diameters.
-pub fn Camera.new(lens: Lens, turn: Turn, width: F64, height: F64, room: F64) -> Camera {
+pub fn Camera.new(lens: Lens, turn: Turn, width: F64, height: F64, zoom: F64 = 1.0) -> Camera {
   Camera {
     lens,
     middle: Vec2 { x: width / 2.0, y: height / 2.0 },
-    radius: max(min(width, height), 1.0) / 2.0 / room,
+    radius: max(min(width, height), 1.0) / 2.0 / lens.room * zoom,
     rotation: Mat3.from_quat(turn),
   }
 }

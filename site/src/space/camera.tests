@@ -4,7 +4,7 @@ fn turn_of(x: i8, y: i8, z: i8) -> Turn {
   Quat.from_rotation_vector(point(F64(x), F64(y), F64(z)) / 7.0)
 }
 
-fn camera(lens: Lens, turn: Turn) -> Camera { Camera(lens, turn, 400.0, 200.0, 1.0) }
+fn camera(lens: Lens, turn: Turn) -> Camera { Camera(lens, turn, 400.0, 200.0, zoom: lens.room) }
 
 test "up and right are the same way on the globe and on the map" {
   expect camera(:globe, Quat.identity()).on_screen(point(0.6, 0.0, 0.8))

@@ -1,0 +1,22 @@
+// The puzzle that's on the screen, and what the player has done to it.
+import ../rules/game { Game }
+import ../rules/marks { Mark }
+import ../setter { Star, set_puzzle }
+
+pub var system = set_puzzle(:dwarf, 1)
+pub var game = Game(@system.puzzle)
+
+// A click takes a panel from undecided to solid, to open and back again. A right click goes the
+// other way, so either mark is one press away.
+table next_mark(mark: Mark, is_backward: Bool) -> Mark {
+  :undecided | false => :solid
+  :solid     | false => :open
+  :open      | false => :undecided
+  :undecided | true  => :open
+  :open      | true  => :solid
+  :solid     | true  => :undecided
+}
+
+pub fn cycle(panel: Size, is_backward: Bool) {
+  @game.mark(panel, next_mark(@game.marks[panel], is_backward))
+}

@@ -1,0 +1,65 @@
+// A canvas on which the shell is turned and marked.
+import browser
+import vectors { Vec2 }
+import extra/gestures
+import ../paint/strokes { fresh_pen }
+import ../paint/shell { paint_shell }
+import ../space/camera { Camera, Lens }
+import ../state/motion
+import ../state/play
+
+fn camera_for(lens: Lens, width: F64, height: F64) -> Camera {
+  Camera(lens, motion.turn, width, height)
+}
+
+fn panel_under(lens: Lens, event: PointerEvent) -> Size? {
+  camera = camera_for(lens, event.width, event.height)
+  play.system.sphere.panel_at(try camera.point_under(Vec2 { x: event.x, y: event.y }))
+}
+
+fn keep_painted(canvas: HTMLCanvasElement, lens: Lens) {
+  loop {
+    _ = await Window.next_frame()
+    pen = fresh_pen(canvas) else return
+    camera = camera_for(lens, F64(canvas.client_width), F64(canvas.client_height))
+    paint_shell(pen, camera, play.system, motion.looks)
+  }
+}
+
+pub view Board(lens: Lens, label: Str) {
+  var pointers = gestures.Pointers.new()
+  var flick = gestures.Flick.new()
+
+  fn press(event: PointerEvent) {
+    @pointers.press(event)
+    @flick = gestures.Flick.new()
+    motion.hold()
+  }
+
+  fn move(event: PointerEvent) {
+    drag = @pointers.move(event) else return
+    @flick.add(drag, event.time_stamp)
+    motion.spin_by(camera_for(lens, event.width, event.height).spin_for(drag.dx, drag.dy))
+  }
+
+  fn lift(event: PointerEvent) {
+    if @pointers.lift(event) {
+      panel = panel_under(lens, event) else return
+      play.cycle(panel, event.button == 2 or event.shift)
+    } else if @flick.speed(event.time_stamp) is some((across, down)) {
+      motion.coast(camera_for(lens, event.width, event.height).spin_for(across, down) * 1000.0)
+    }
+  }
+
+  <canvas
+    class="board {lens.name}"
+    role="img"
+    aria-label={label}
+    on.mount={await keep_painted(element, lens)}
+    on.pointerdown={press(event)}
+    on.pointermove={move(event)}
+    on.pointerup={lift(event)}
+    on.pointercancel={@pointers.cancel(event)}
+    on.contextmenu.prevent={}
+  ></canvas>
+}
