@@ -14,8 +14,8 @@ test "between them, the globe and the map show each panel as it was given" {
 
 test "a click on the globe or the map makes a panel solid, then open, then undecided" {
   tab = open_page()
-  expect lens_for(8) != lens_for(2)
-  for panel in [Size(8), 2] {
+  expect lens_for(9) != lens_for(2)
+  for panel in [Size(9), 2] {
     for mark in [Mark.solid, :open, :undecided] {
       click_panel(tab, panel)
       settle()
@@ -26,7 +26,7 @@ test "a click on the globe or the map makes a panel solid, then open, then undec
 
 test "a click on a bolted panel, or on the sky, changes nothing" {
   tab = open_page()
-  click_panel(tab, 4)
+  click_panel(tab, 8)
   click_panel(tab, 12)
   tab.point_at(board(:globe), 5.0, 5.0)
   tab.pointer_down()
@@ -49,13 +49,13 @@ test "a drag turns the globe and the map together, and marks nothing" {
 
 test "a touch that's interrupted marks nothing, and the next tap works" {
   tab = open_page()
-  middle = camera_of(tab, :globe).on_screen(helpers.ball.panels[8].center)
+  middle = camera_of(tab, :globe).on_screen(helpers.ball.panels[9].center)
   tab.finger_down(board(:globe), middle.x, middle.y)
   tab.cancel_touch()
   settle()
-  expect painted_mark(tab, 8) == :undecided
+  expect painted_mark(tab, 9) == :undecided
   tab.finger_down(board(:globe), middle.x, middle.y)
   tab.finger_up()
   settle()
-  expect painted_mark(tab, 8) == :solid
+  expect painted_mark(tab, 9) == :solid
 }

@@ -5,7 +5,7 @@ import ./space/camera { Camera, Lens, Pixel, Turn, first_turn }
 import ./space/sphere { Sphere }
 
 // The first puzzle, which is red dwarf number 1.
-pub const givens = "....o.....oo#..#....o#..#.....o#.#....o.#."
+pub const givens = "........o...#..#....o.#...#.o#.#o.o...o.#."
 pub const solution = "o##oo#oooooo##o##o##o####o##o#o#o#o#oooo##"
 pub const ball = Sphere(2)
 

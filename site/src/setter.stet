@@ -11,10 +11,11 @@ import ./space/orbit { Orbit }
 import ./space/point { Point, on_shell, point }
 import ./space/sphere { Sphere }
 
-pub table Star | label: Str   | steps: Size | planets: Size | most_layouts: Size {
-  dwarf        | "Red dwarf"  | 2           | 5             | 0
-  sun          | "Yellow sun" | 3           | 8             | 3
-  giant        | "Blue giant" | 4           | 11            | 5
+// The clearance is how near an orbit may come to a panel's corner, where the shell's radius is 1.
+pub table Star | label: Str   | steps: Size | planets: Size | most_layouts: Size | clearance: F64 {
+  dwarf        | "Red dwarf"  | 2           | 5             | 0                  | 0.065
+  sun          | "Yellow sun" | 3           | 8             | 3                  | 0.026
+  giant        | "Blue giant" | 4           | 11            | 5                  | 0.019
 }
 
 // A puzzle, and where its panels and planets are. Each band has the orbit with the same index.
@@ -25,7 +26,7 @@ pub fn set_puzzle(star: Star, number: Int) -> System {
   var rng = random.stream(number, Int(star))
   sphere = Sphere(star.steps)
   hidden = random_shell(sphere.joins, edit rng)
-  orbits = pick_orbits(sphere, star.planets, edit rng)
+  orbits = pick_orbits(sphere, star, edit rng)
   bands = orbits.map(orbit => band_under(orbit, hidden))
   plan = Plan.of(sphere.joins, bands) else panic("an orbit's band is a closed ring")
   givens = fewest_givens(plan, hidden, star.most_layouts, edit rng)
@@ -62,10 +63,10 @@ fn band_under(orbit: Orbit, shell: [Mark]) -> Band {
 const most_alike = 0.9
 
 // Picks each orbit to pass over as much fresh shell as it can.
-fn pick_orbits(sphere: Sphere, count: Size, edit rng: Rng) -> List<Orbit> {
-  var candidates = clear_orbits(sphere, edit rng)
+fn pick_orbits(sphere: Sphere, star: Star, edit rng: Rng) -> List<Orbit> {
+  var candidates = clear_orbits(sphere, star.clearance, edit rng)
   var picked = List<Orbit>(), crossings = List.filled(sphere.panels.size, 0)
-  while picked.size < count {
+  while picked.size < star.planets {
     best = copy candidates.min_by(orbit => crowding(orbit, crossings)) else break
     for panel in best.panels { crossings[panel] += 1 }
     candidates.retain(orbit => orbit.axis.dot(best.axis).abs() < most_alike)
@@ -81,8 +82,7 @@ fn crowding(orbit: Orbit, crossings: [Int]) -> F64 {
 }
 
 // Orbits at random tilts that keep well clear of the panels' corners.
-fn clear_orbits(sphere: Sphere, edit rng: Rng) -> List<Orbit> {
-  clearance = 0.22 / F64(sphere.panels.size).sqrt()
+fn clear_orbits(sphere: Sphere, clearance: F64, edit rng: Rng) -> List<Orbit> {
   var orbits = List<Orbit>()
   while orbits.size < 150 {
     axis = point(rng.float() - 0.5, rng.float() - 0.5, rng.float() - 0.5)
