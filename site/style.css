@@ -8,8 +8,17 @@
   --line: #1e2439;
   --ink: #e8ebf7;
   --faint-ink: #98a1bf;
+  --alarm: #ff5f6d;
   --font-heading: "Iowan Old Style", "Palatino Linotype", Palatino, Georgia, serif;
 }
+
+/* These match the colors that the canvases are painted in. */
+.star-dwarf { --daylight: #ffb268 }
+.star-sun { --daylight: #ffde78 }
+.star-giant { --daylight: #d0eeff }
+.mark-undecided { --panel: #4e6096 }
+.mark-solid { --panel: #090c17 }
+.mark-open { --panel: var(--daylight) }
 
 body { background: var(--space); color: var(--ink) }
 

@@ -1,8 +1,11 @@
+import ./state/play
 import ./views/board { Board }
+import ./views/clues { Clues }
 
 view Page() {
-  <div class="app dark">
+  <div class="app dark star-{play.system.star.name}">
     <header><h1>"Windows in the Sun Shell"</h1></header>
+    <Clues/>
     <main class="stage">
       <Board lens={:globe} label="The shell"/>
     </main>

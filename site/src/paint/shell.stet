@@ -41,6 +41,10 @@ pub fn paint_shell(pen: Pen, camera: Camera, system: System, looks: [Look]) {
   for at in in_view {
     paint_bloom(pen, camera, system.sphere.panels[at], looks[at].open, light)
   }
+
+  // Without a rim, the solid panels at the edge would melt into the sky.
+  trace_circle(pen, camera.middle, camera.radius)
+  stroke(pen, glass.mix(light.body, 0.3).css(0.6), 1.5)
 }
 
 fn panels_in_view(camera: Camera, system: System) -> List<Size> {
@@ -52,12 +56,12 @@ fn panels_in_view(camera: Camera, system: System) -> List<Size> {
   found
 }
 
-pub fn strut_width(camera: Camera, system: System) -> F64 {
-  max(camera.radius * 0.036 / F64(system.star.steps), 1.5)
+fn strut_width(camera: Camera, system: System) -> F64 {
+  max(camera.radius * 0.03 / F64(system.star.steps), 1.5)
 }
 
 // Outlines a panel, at `size` times its full size. The edges bend with the sphere.
-pub fn trace_panel(pen: Pen, camera: Camera, panel: Panel, size: F64) {
+fn trace_panel(pen: Pen, camera: Camera, panel: Panel, size: F64) {
   pen.begin_path()
   for at, corner in panel.corners {
     next = panel.corners[(at + 1) % panel.corners.size]

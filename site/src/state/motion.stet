@@ -1,6 +1,6 @@
 // Everything that moves from one frame to the next.
 import ../paint/shell { Look, look_of }
-import ../space/camera { first_turn, spun }
+import ../space/camera { Turn, facing, first_turn, front, spun }
 import ../space/point { Point, point }
 import ./play
 
@@ -10,7 +10,25 @@ pub var looks: List<Look> = play.game.marks.map(look_of)
 // How fast the shell is coasting after a flick, in radians a second.
 var drift = point(0.0, 0.0, 0.0)
 
-pub fn hold() { @drift = point(0.0, 0.0, 0.0) }
+// Where the shell is turning to by itself.
+var goal: Turn? = none
+
+pub fn hold() {
+  @drift = point(0.0, 0.0, 0.0)
+  @goal = none
+}
+
+fn bring_to_front(place: Point) {
+  hold()
+  @goal = facing(@turn, place)
+}
+
+// Chooses a band, and turns the shell just enough to run it across the middle.
+pub fn show_band(band: Size) {
+  play.choose_band(band)
+  bring_to_front(play.system.orbits[band].point_near(front(@turn)))
+}
+
 pub fn spin_by(spin: Point) { @turn = spun(@turn, spin) }
 pub fn coast(speed: Point) { @drift = speed }
 
@@ -26,21 +44,34 @@ task animate {
 }
 
 fn advance(seconds: F64) {
+  move_shell(seconds)
+  move_panels(seconds)
+}
+
+fn move_shell(seconds: F64) {
+  if @goal is some(goal) {
+    has_arrived = (front(@turn) - front(goal)).length() < 0.002
+    @turn = if has_arrived { goal } else { @turn.slerp(goal, 1.0 - (-8.0 * seconds).exp()) }
+    if has_arrived { @goal = none }
+  }
+
   if @drift.length() > 0.02 {
     spin_by(@drift * seconds)
     @drift = @drift * (-4.0 * seconds).exp()
   }
+}
 
+fn move_panels(seconds: F64) {
   for at, mark in play.game.marks {
-    (now, goal) = (@looks[at], look_of(mark))
-    if now != goal {
+    (now, wanted) = (@looks[at], look_of(mark))
+    if now != wanted {
       step = seconds / 0.14
       @looks[at] = Look {
-        solid: toward(now.solid, goal.solid, step),
-        open: toward(now.open, goal.open, step),
+        solid: toward(now.solid, wanted.solid, step),
+        open: toward(now.open, wanted.open, step),
       }
     }
   }
 }
 
-fn toward(now: F64, goal: F64, step: F64) -> F64 { goal.clamp(now - step, now + step) }
+fn toward(now: F64, wanted: F64, step: F64) -> F64 { wanted.clamp(now - step, now + step) }

@@ -6,6 +6,15 @@ import ../setter { Star, set_puzzle }
 pub var system = set_puzzle(:dwarf, 1)
 pub var game = Game(@system.puzzle)
 
+// The band that's outlined on the shell.
+pub var chosen_band: Size = 0
+
+// The panel that's under the pointer.
+pub var hovered: Size? = none
+
+pub fn choose_band(band: Size) { @chosen_band = band }
+pub fn hover(panel: Size?) { @hovered = panel }
+
 // A click takes a panel from undecided to solid, to open and back again. A right click goes the
 // other way, so either mark is one press away.
 table next_mark(mark: Mark, is_backward: Bool) -> Mark {

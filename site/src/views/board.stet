@@ -3,6 +3,7 @@ import browser
 import vectors { Vec2 }
 import extra/gestures
 import ../paint/strokes { fresh_pen }
+import ../paint/bands { Focus, paint_bands }
 import ../paint/shell { paint_shell }
 import ../space/camera { Camera, Lens }
 import ../state/motion
@@ -23,6 +24,7 @@ fn keep_painted(canvas: HTMLCanvasElement, lens: Lens) {
     pen = fresh_pen(canvas) else return
     camera = camera_for(lens, F64(canvas.client_width), F64(canvas.client_height))
     paint_shell(pen, camera, play.system, motion.looks)
+    paint_bands(pen, camera, play.system, Focus { band: play.chosen_band, hovered: play.hovered })
   }
 }
 
@@ -37,7 +39,12 @@ pub view Board(lens: Lens, label: Str) {
   }
 
   fn move(event: PointerEvent) {
-    drag = @pointers.move(event) else return
+    drag = @pointers.move(event) else {
+      play.hover(panel_under(lens, event))
+      return
+    }
+
+    play.hover(none)
     @flick.add(drag, event.time_stamp)
     motion.spin_by(camera_for(lens, event.width, event.height).spin_for(drag.dx, drag.dy))
   }
@@ -45,6 +52,7 @@ pub view Board(lens: Lens, label: Str) {
   fn lift(event: PointerEvent) {
     if @pointers.lift(event) {
       panel = panel_under(lens, event) else return
+      play.hover(panel)
       play.cycle(panel, event.button == 2 or event.shift)
     } else if @flick.speed(event.time_stamp) is some((across, down)) {
       motion.coast(camera_for(lens, event.width, event.height).spin_for(across, down) * 1000.0)
@@ -60,6 +68,7 @@ pub view Board(lens: Lens, label: Str) {
     on.pointermove={move(event)}
     on.pointerup={lift(event)}
     on.pointercancel={@pointers.cancel(event)}
+    on.pointerleave={if not event.touch { play.hover(none) }}
     on.contextmenu.prevent={}
   ></canvas>
 }

@@ -1,0 +1,84 @@
+// Paints what the player reasons with: each orbit's track over the shell, and rings around the
+// panels that need attention.
+import browser
+import math { tau }
+import ../planets { planet_of }
+import ../setter { System }
+import ../space/camera { Camera }
+import ../space/orbit { Orbit }
+import ../space/point { Point, on_shell }
+import ../space/sphere { Sphere }
+import ./colors { night, white }
+import ./strokes { Pen, stroke, trace_circle }
+
+// What's being pointed out to the player.
+pub data Focus { band: Size? = none, hovered: Size? = none }
+
+pub fn paint_bands(pen: Pen, camera: Camera, system: System, focus: Focus) {
+  // Lines are thinner on a small canvas.
+  weight = (camera.radius / 280.0).clamp(0.55, 1.3)
+  pen.save()
+  trace_circle(pen, camera.middle, camera.radius - 1.0)
+  pen.clip()
+  for band, orbit in system.orbits {
+    if band == focus.band { continue }
+    is_crossed = focus.hovered is some(panel) and orbit.panels.has(panel)
+    trace_track(pen, camera, orbit)
+    pen.global_alpha = if is_crossed { 1.0 } else { 0.75 }
+    stroke_with_edge(pen, planet_of(band).color, weight * if is_crossed { 3.5 } else { 1.6 })
+  }
+
+  pen.global_alpha = 1.0
+  if focus.band is some(band) {
+    trace_border(pen, camera, system.sphere, system.orbits[band].panels)
+    stroke_with_edge(pen, planet_of(band).color, weight * 4.0)
+    trace_track(pen, camera, system.orbits[band])
+    stroke_with_edge(pen, planet_of(band).color, weight * 2.2)
+  }
+
+  if focus.hovered is some(panel) {
+    trace_border(pen, camera, system.sphere, [panel])
+    stroke_with_edge(pen, white.css(), weight * 3.0)
+  }
+
+  pen.restore()
+}
+
+// The dark edge lets a line be seen over a window too.
+fn stroke_with_edge(pen: Pen, color: Str, width: F64) {
+  stroke(pen, night.css(0.55), width + 2.0)
+  stroke(pen, color, width)
+}
+
+fn trace_track(pen: Pen, camera: Camera, orbit: Orbit) {
+  pen.begin_path()
+  add_curve(pen, camera, List.filled_by(121, step => orbit.point_at(tau * F64(step) / 120.0)))
+}
+
+// Traces the edges that part these panels from all the others.
+fn trace_border(pen: Pen, camera: Camera, sphere: Sphere, panels: [Size]) {
+  pen.begin_path()
+  for panel in panels {
+    corners = sphere.panels[panel].corners
+    for edge, neighbor in sphere.joins.neighbors[panel] {
+      if panels.has(neighbor) { continue }
+      (start, end) = (corners[(edge + corners.size - 1) % corners.size], corners[edge])
+      add_curve(pen, camera, List.filled_by(5, step => on_shell(start.mix(end, F64(step) / 4.0))))
+    }
+  }
+}
+
+// Adds the parts of a line over the shell that are in view.
+fn add_curve(pen: Pen, camera: Camera, places: [Point]) {
+  var was_drawn = false
+  for step in 1..places.size {
+    is_drawn = camera.shows(places[step - 1]) or camera.shows(places[step])
+    if is_drawn {
+      (start, end) = (camera.on_screen(places[step - 1]), camera.on_screen(places[step]))
+      if not was_drawn { pen.move_to(start.x, start.y) }
+      pen.line_to(end.x, end.y)
+    }
+
+    was_drawn = is_drawn
+  }
+}

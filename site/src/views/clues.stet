@@ -1,0 +1,69 @@
+// The list of planets, with what each was promised and what it has so far.
+import icons { Icon }
+import ../planets { planet_of }
+import ../rules/daylight { measure }
+import ../rules/game { promise }
+import ../rules/plan { Band }
+import ../state/motion
+import ../state/play
+
+pub view Clues() {
+  <section class="clues" aria-label="Planets">
+    <div class="legend" aria-hidden="true">
+      <span>"So far / promised"</span>
+      <span><Icon name={icons.sun}/>"Windows"</span>
+      <span><Icon name={icons.moon}/>"Longest dark"</span>
+    </div>
+    <ul>
+      for index, band in play.game.puzzle.plan.bands key index {
+        <li><Clue index={index} band={band}/></li>
+      }
+    </ul>
+  </section>
+}
+
+view Clue(index: Size, band: Band) {
+  live planet = planet_of(index)
+  live so_far = measure(band.ring(play.game.marks))
+  live state = promise(band, play.game.marks)
+  live label = "{@planet.label}: {@so_far.windows} of {band.clue.windows} windows, "
+    + "longest dark {@so_far.longest_dark} of {band.clue.longest_dark}"
+    + match @state {
+      :pending => ""
+      :kept => ", kept"
+      :broken(_) => ", broken"
+    }
+
+  <button
+    id="clue-{index}"
+    class="plain clue"
+    class.kept={@state is :kept}
+    class.broken={@state is :broken(_)}
+    class.crossed={play.hovered is some(panel) and band.panels.has(panel)}
+    style.--planet={@planet.color}
+    aria-label={@label}
+    aria-pressed={play.chosen_band == index}
+    on.click={motion.show_band(index)}
+  >
+    <span class="orb">
+      match @state {
+        :pending => ""
+        :kept => <Icon name={icons.check}/>
+        :broken(_) => <Icon name={icons.x}/>
+      }
+    </span>
+    <span class="name">{@planet.label}</span>
+    <span class="tally" class.wrong={@state is :broken(:too_many_windows | :too_few_windows)}>
+      <Icon name={icons.sun}/><span>"{@so_far.windows}/"<b>"{band.clue.windows}"</b></span>
+    </span>
+    <span class="tally" class.wrong={@state is :broken(:dark_too_long | :no_room_for_dark)}>
+      <Icon name={icons.moon}/>
+      <span>"{@so_far.longest_dark}/"<b>"{band.clue.longest_dark}"</b></span>
+    </span>
+    <span class="strip">
+      for panel in band.panels key panel {
+        <i class="mark-{play.game.marks[panel].name}" class.hovered={play.hovered == panel}></i>
+      }
+    </span>
+  </button>
+}
