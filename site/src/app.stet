@@ -1,6 +1,7 @@
 import ./state/play
 import ./views/board { Board }
 import ./views/clues { Clues }
+import ./views/dial { Dial }
 
 view Page() {
   <div class="app dark star-{play.system.star.name}">
@@ -10,6 +11,10 @@ view Page() {
       <Board lens={:globe} label="The shell"/>
     </main>
     <aside class="instruments">
+      <figure>
+        <Dial/>
+        <figcaption>"One whole orbit. The dots are planets that cross it."</figcaption>
+      </figure>
       <figure>
         <Board lens={:map} label="A flat map of the far side"/>
         <figcaption>"The far side"</figcaption>

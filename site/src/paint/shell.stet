@@ -122,7 +122,7 @@ fn paint_bloom(pen: Pen, camera: Camera, panel: Panel, openness: F64, light: Sta
   facing = camera.turned(panel.center).z
   if camera.lens == :map or openness == 0.0 or facing <= 0.0 { return }
   middle = camera.on_screen(panel.center)
-  reach = (panel.corners[0] - panel.center).length() * camera.radius * 1.7
+  reach = (panel.corners[0] - panel.center).length() * camera.radius * (0.8 + 0.8 * facing)
   stops = [(0.0, light.body.css(0.3 * openness * facing)), (1.0, light.limb.css(0.0))]
   pen.global_composite_operation = :screen
   use_rings(pen, middle, 0.0, reach, stops)

@@ -28,6 +28,16 @@ pub fn Plan.panel_count(self) -> Size { @joins.panel_count() }
 // Whether some planet passes over this panel.
 pub fn Plan.covers(self, panel: Size) -> Bool { @bands.any(band => band.panels.has(panel)) }
 
+// The indexes of the bands that pass over this panel.
+pub fn Plan.bands_over(self, panel: Size) -> List<Size> {
+  var found = List<Size>()
+  for index, band in @bands {
+    if band.panels.has(panel) { found.push(index) }
+  }
+
+  found
+}
+
 pub spec fn Band.under(self, shell: [Mark]) -> [Mark] { @panels.map(panel => shell[panel]) }
 
 // The marks that this planet passes over.

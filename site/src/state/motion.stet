@@ -23,6 +23,12 @@ fn bring_to_front(place: Point) {
   @goal = facing(@turn, place)
 }
 
+// Turns the shell to a panel, unless that's in plain view already.
+pub fn show_panel(panel: Size) {
+  center = play.system.sphere.panels[panel].center
+  if center.dot(front(@goal else @turn)) < 0.55 { bring_to_front(center) }
+}
+
 // Chooses a band, and turns the shell just enough to run it across the middle.
 pub fn show_band(band: Size) {
   play.choose_band(band)

@@ -1,0 +1,49 @@
+import test_tabs { BrowserTab, css, wait }
+import ../helpers { board, camera_of, open_page }
+
+with test_tabs
+
+fn wedge(panel: Int) -> Text { css("#panel-{panel}") }
+
+test "the dial has the chosen band's panels in order, with the planets that cross them" {
+  tab = open_page()
+  tab.click(css("#clue-2"))
+  expect tab.texts(css(".dial text")) == ["Clover", "5 windows", "longest dark 3"]
+  expect tab.count(css(".wedge")) == 10
+  expect tab.name_of(wedge(17)) == "Panel 1, undecided"
+  expect tab.name_of(wedge(37)) == "Panel 3, undecided, crossed by Azure, crossed by Dusk"
+  expect tab.name_of(wedge(34)) == "Panel 5, open, bolted, crossed by Frost"
+}
+
+test "a click or a key goes forward through the marks, and a right click or Shift goes back" {
+  tab = open_page()
+  tab.click(wedge(0))
+  expect tab.name_of(wedge(0)) == "Panel 1, solid"
+  tab.press_in(wedge(0), "enter")
+  expect tab.name_of(wedge(0)) == "Panel 1, open"
+  tab.press_in(wedge(0), "shift+enter")
+  tab.right_click(wedge(0))
+  expect tab.name_of(wedge(0)) == "Panel 1, undecided"
+  tab.right_click(wedge(0))
+  expect tab.name_of(wedge(0)) == "Panel 1, open"
+}
+
+test "the line inside the dial follows the longest dark stretch over the top" {
+  tab = open_page()
+  tab.click(css("#clue-4"))
+  for panel in [13, 16, 2] { tab.click(wedge(panel)) }
+
+  // That's two panels on each side of the top, so the line is centered, and in the upper half.
+  (line, dial) = (tab.bounding_box(css(".longest-dark")), tab.bounding_box(css(".dial")))
+  expect (line.x + line.width / 2.0 - dial.x - dial.width / 2.0).abs() < 1.0
+  expect line.width > dial.width * 0.4 and line.y + line.height < dial.y + dial.height / 2.0
+}
+
+test "marking a panel that's on the far side brings it to the front" {
+  tab = open_page()
+  tab.right_click(wedge(13))
+  wait(2s)
+  middle = camera_of(tab, :globe).middle
+  tab.point_at(board(:globe), middle.x, middle.y)
+  expect tab.attribute(css(".wedge.hovered"), "id") == "panel-13"
+}
