@@ -1,6 +1,7 @@
 import ./state/play
 import ./views/board { Board }
 import ./views/clues { Clues }
+import ./views/desk { Desk }
 import ./views/dial { Dial }
 
 view Page() {
@@ -9,6 +10,7 @@ view Page() {
     <Clues/>
     <main class="stage">
       <Board lens={:globe} label="The shell"/>
+      <Desk/>
     </main>
     <aside class="instruments">
       <figure>

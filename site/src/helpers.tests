@@ -1,5 +1,5 @@
 // Plays the page as a person would, and reads the panels back from the canvases' pixels.
-import test_tabs { BrowserTab, css, open_blank_tab, wait }
+import test_tabs { BrowserTab, TestColor, css, open_blank_tab, wait }
 import ./rules/marks { Mark }
 import ./space/camera { Camera, Lens, Pixel, Turn, first_turn }
 import ./space/sphere { Sphere }
@@ -63,4 +63,23 @@ pub fn painted_mark(tab: BrowserTab, panel: Size, turn: Turn = first_turn) -> Ma
 
 pub fn painted_shell(tab: BrowserTab, turn: Turn = first_turn) -> Text {
   marks.spell(List.filled_by(ball.panels.size, panel => painted_mark(tab, panel, turn)))
+}
+
+pub fn status(tab: BrowserTab) -> Text { tab.texts(css(".advice p")).join(" ") }
+
+// The color of the line between two panels.
+pub fn edge_color(tab: BrowserTab, panel: Size, neighbor: Size) -> TestColor {
+  lens = lens_for(panel)
+  between = ball.panels[panel].center.mix(ball.panels[neighbor].center, 0.5).normalize_or_zero()
+  pixel = camera_of(tab, lens).on_screen(between)
+  tab.color_at(board(lens), pixel.x, pixel.y)
+}
+
+// Gives each undecided panel its right mark, apart from those that are left out.
+pub fn solve(tab: BrowserTab, leave_out: [Size] = []) {
+  for panel in 0..givens.size {
+    if givens[panel] == '.' and not leave_out.has(panel) {
+      click_panel(tab, panel, times: if solution[panel] == '#' { 1 } else { 2 })
+    }
+  }
 }

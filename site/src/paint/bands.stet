@@ -8,11 +8,11 @@ import ../space/camera { Camera }
 import ../space/orbit { Orbit }
 import ../space/point { Point, on_shell }
 import ../space/sphere { Sphere }
-import ./colors { night, white }
+import ./colors { alarm, night, white }
 import ./strokes { Pen, stroke, trace_circle }
 
 // What's being pointed out to the player.
-pub data Focus { band: Size? = none, hovered: Size? = none }
+pub data Focus { band: Size? = none, hovered: Size? = none, faulty: List<Size> = [] }
 
 pub fn paint_bands(pen: Pen, camera: Camera, system: System, focus: Focus) {
   // Lines are thinner on a small canvas.
@@ -36,6 +36,8 @@ pub fn paint_bands(pen: Pen, camera: Camera, system: System, focus: Focus) {
     stroke_with_edge(pen, planet_of(band).color, weight * 2.2)
   }
 
+  trace_border(pen, camera, system.sphere, focus.faulty)
+  stroke_with_edge(pen, alarm.css(), weight * 5.0)
   if focus.hovered is some(panel) {
     trace_border(pen, camera, system.sphere, [panel])
     stroke_with_edge(pen, white.css(), weight * 3.0)

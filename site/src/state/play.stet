@@ -5,6 +5,12 @@ import ../setter { Star, set_puzzle }
 
 pub var system = set_puzzle(:dwarf, 1)
 pub var game = Game(@system.puzzle)
+pub live is_solved = @game.is_solved()
+pub live strays = @game.puzzle.plan.joins.strays(@game.marks)
+
+// An answer to the player's last action, which stands until the shell changes.
+pub type Remark = bolted
+pub var remark: Remark? = none
 
 // The band that's outlined on the shell.
 pub var chosen_band: Size = 0
@@ -27,5 +33,28 @@ table next_mark(mark: Mark, is_backward: Bool) -> Mark {
 }
 
 pub fn cycle(panel: Size, is_backward: Bool) {
+  if @game.is_given(panel) {
+    @remark = :bolted
+    return
+  }
+
   @game.mark(panel, next_mark(@game.marks[panel], is_backward))
+  after_change()
 }
+
+pub fn undo() {
+  @game.undo()
+  after_change()
+}
+
+pub fn redo() {
+  @game.redo()
+  after_change()
+}
+
+pub fn start_over() {
+  @game.start_over()
+  after_change()
+}
+
+fn after_change() { @remark = none }

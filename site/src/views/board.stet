@@ -18,13 +18,15 @@ fn panel_under(lens: Lens, event: PointerEvent) -> Size? {
   play.system.sphere.panel_at(try camera.point_under(Vec2 { x: event.x, y: event.y }))
 }
 
+live focus = Focus { band: play.chosen_band, hovered: play.hovered, faulty: play.strays }
+
 fn keep_painted(canvas: HTMLCanvasElement, lens: Lens) {
   loop {
     _ = await Window.next_frame()
     pen = fresh_pen(canvas) else return
     camera = camera_for(lens, F64(canvas.client_width), F64(canvas.client_height))
     paint_shell(pen, camera, play.system, motion.looks)
-    paint_bands(pen, camera, play.system, Focus { band: play.chosen_band, hovered: play.hovered })
+    paint_bands(pen, camera, play.system, @focus)
   }
 }
 

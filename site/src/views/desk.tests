@@ -1,0 +1,63 @@
+import test_tabs { css }
+import ../helpers {
+  ball, click_panel, edge_color, givens, open_page, painted_mark, painted_shell, settle, solution,
+  solve, status,
+}
+
+with test_tabs
+
+test "Undo and Redo go through the marks, and Start over can be undone too" {
+  tab = open_page()
+  expect tab.is_disabled("Undo") and tab.is_disabled("Redo") and tab.is_disabled("Start over")
+  click_panel(tab, 9, times: 2)
+  click_panel(tab, 33)
+  expect status(tab) == "27 panels left to decide."
+  tab.click("Undo")
+  expect status(tab) == "28 panels left to decide."
+  tab.click("Redo")
+  tab.click("Start over")
+  settle()
+  expect painted_shell(tab) == givens
+  tab.click("Undo")
+  settle()
+  expect (painted_mark(tab, 9), painted_mark(tab, 33)) == (:open, :solid)
+}
+
+test "a click on a bolted panel is explained, until the next mark" {
+  tab = open_page()
+  click_panel(tab, 32)
+  expect status(tab) == "That panel is bolted in place. It came with the puzzle."
+  click_panel(tab, 33)
+  expect status(tab) == "28 panels left to decide."
+}
+
+test "a broken promise is explained" {
+  tab = open_page()
+  click_panel(tab, 13, times: 2)
+  expect status(tab) == "Frost has no room left for its dark stretch of 7."
+}
+
+test "a solid panel that's ringed by windows is outlined in red" {
+  tab = open_page()
+  click_panel(tab, 9)
+  tab.hover(css("h1"))
+  settle()
+  for panel in ball.joins.neighbors[9] { expect edge_color(tab, 9, panel).r < 200 }
+
+  for panel in ball.joins.neighbors[9] { click_panel(tab, panel, times: 2) }
+  tab.hover(css("h1"))
+  settle()
+  expect status(tab).starts_with("The panels outlined in red are cut off.")
+  color = edge_color(tab, 9, 32)
+  expect color.r > 240 and color.g < 100
+}
+
+test "the shell is solved by its last mark, and then takes no more" {
+  set_time_limit(3m)
+  tab = open_page()
+  solve(tab, leave_out: [33])
+  expect status(tab) == "1 panel left to decide."
+  click_panel(tab, 33, times: 2)
+  expect status(tab) == "Every planet has the daylight that it was promised."
+  expect tab.count(css(".clue.kept")) == 5
+}
