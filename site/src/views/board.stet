@@ -4,7 +4,7 @@ import vectors { Vec2 }
 import extra/gestures
 import ../paint/strokes { fresh_pen }
 import ../paint/bands { Focus, paint_bands }
-import ../paint/shell { paint_shell }
+import ../paint/shell { Look, paint_shell }
 import ../space/camera { Camera, Lens }
 import ../state/motion
 import ../state/play
@@ -20,11 +20,17 @@ fn panel_under(lens: Lens, event: PointerEvent) -> Size? {
 
 live focus = Focus { band: play.chosen_band, hovered: play.hovered, faulty: play.strays }
 
+// The shell is still for most of a game, so it's only painted when something has changed.
 fn keep_painted(canvas: HTMLCanvasElement, lens: Lens) {
+  var painted: (Camera, F64, List<Look>, Focus)? = none
   loop {
     _ = await Window.next_frame()
-    pen = fresh_pen(canvas) else return
     camera = camera_for(lens, F64(canvas.client_width), F64(canvas.client_height))
+    scene = (camera, window.device_pixel_ratio, motion.looks, @focus)
+    if painted == scene { continue }
+    painted = scene
+
+    pen = fresh_pen(canvas) else return
     paint_shell(pen, camera, play.system, motion.looks)
     paint_bands(pen, camera, play.system, @focus)
   }
