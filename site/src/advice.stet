@@ -1,6 +1,10 @@
 // What the page tells the player about a shell that's under way.
 import ./planets { planet_of }
+import ./rules/clue { layouts }
+import ./rules/deduce { Step }
 import ./rules/game { Game, promise }
+import ./rules/hint { Hint }
+import ./rules/marks { Mark }
 
 // The first thing that's plainly wrong. If several bands are, `first_band` goes first.
 pub fn warning(game: Game, first_band: Size) -> Text? {
@@ -34,4 +38,38 @@ pub fn progress(game: Game) -> Text {
   } else {
     "{left.with_noun("panel", "panels")} left to decide."
   }
+}
+
+pub fn explain(game: Game, hint: Hint) -> Text {
+  :step(step) = hint else return "This panel is marked wrongly."
+  match step.reason {
+    :breach(band, breach) => {
+      (name, clue) = (planet_of(band).label, game.puzzle.plan.bands[band].clue)
+      windows = clue.windows.with_noun("window", "windows")
+      match breach {
+        :too_many_windows => "{name} already has its {windows}, so this panel is solid."
+        :too_few_windows =>
+          "{name} needs every panel that's left to get its {windows}, so this one is open."
+        :dark_too_long => "A solid panel here would give {name} a dark stretch longer than {clue.longest_dark}, so it's open."
+        :no_room_for_dark => "A window here would leave no room for {name}'s dark stretch of {clue.longest_dark}, so it's solid."
+      }
+    }
+    :split if step.mark == :solid => "A window here would cut the shell in two, so it's solid."
+    :split => "A solid panel here could never join the rest of the shell, so it's open."
+    :layouts(band) => {
+      name = planet_of(band).label
+      match ways_left(game, hint).size {
+        1 =>
+          "Only one layout keeps the promise to {name}, and this panel is {step.mark.name} in it."
+        count => "Only {count} layouts keep the promise to {name}, and this panel is {step.mark.name} in each."
+      }
+    }
+  }
+}
+
+// The layouts that a hint compares, if it's of that kind.
+pub fn ways_left(game: Game, hint: Hint) -> List<List<Mark>> {
+  :step(Step { reason: :layouts(index), .. }) = hint else return []
+  band = game.puzzle.plan.bands[index]
+  layouts(band.ring(game.marks), band.clue)
 }

@@ -9,10 +9,15 @@ import ../space/orbit { Orbit }
 import ../space/point { Point, on_shell }
 import ../space/sphere { Sphere }
 import ./colors { alarm, night, white }
-import ./strokes { Pen, stroke, trace_circle }
+import ./strokes { Pen, fill, stroke, trace_circle }
 
 // What's being pointed out to the player.
-pub data Focus { band: Size? = none, hovered: Size? = none, faulty: List<Size> = [] }
+pub data Focus {
+  band: Size? = none,
+  hovered: Size? = none,
+  hinted: Size? = none,
+  faulty: List<Size> = [],
+}
 
 pub fn paint_bands(pen: Pen, camera: Camera, system: System, focus: Focus) {
   // Lines are thinner on a small canvas.
@@ -43,7 +48,23 @@ pub fn paint_bands(pen: Pen, camera: Camera, system: System, focus: Focus) {
     stroke_with_edge(pen, white.css(), weight * 3.0)
   }
 
+  if focus.hinted is some(panel) { paint_pointer(pen, camera, system.sphere, panel, weight) }
   pen.restore()
+}
+
+// A hint's panel gets a heavy outline and a question mark.
+fn paint_pointer(pen: Pen, camera: Camera, sphere: Sphere, at: Size, weight: F64) {
+  trace_border(pen, camera, sphere, [at])
+  stroke_with_edge(pen, white.css(), weight * 6.0)
+  center = sphere.panels[at].center
+  if not camera.shows(center) { return }
+  middle = camera.on_screen(center)
+  trace_circle(pen, middle, weight * 15.0)
+  fill(pen, white.css())
+  pen.font = "bold {weight * 21.0}px sans-serif"
+  pen.text_align = :center
+  pen.fill_style = night.css()
+  pen.fill_text("?", middle.x, middle.y + weight * 7.5)
 }
 
 // The dark edge lets a line be seen over a window too.

@@ -29,6 +29,15 @@ pub fn show_panel(panel: Size) {
   if center.dot(front(@goal else @turn)) < 0.55 { bring_to_front(center) }
 }
 
+// The first press shows a hint, and the second follows it.
+pub fn press_hint() {
+  if play.hint is not none { return play.follow_hint() }
+  play.ask_for_hint()
+  if play.hint is some(hint) {
+    bring_to_front(play.system.sphere.panels[hint.panel()].center)
+  }
+}
+
 // Chooses a band, and turns the shell just enough to run it across the middle.
 pub fn show_band(band: Size) {
   play.choose_band(band)

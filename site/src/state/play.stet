@@ -1,5 +1,6 @@
 // The puzzle that's on the screen, and what the player has done to it.
 import ../rules/game { Game }
+import ../rules/hint { Hint, hint_for }
 import ../rules/marks { Mark }
 import ../setter { Star, set_puzzle }
 
@@ -9,8 +10,9 @@ pub live is_solved = @game.is_solved()
 pub live strays = @game.puzzle.plan.joins.strays(@game.marks)
 
 // An answer to the player's last action, which stands until the shell changes.
-pub type Remark = bolted
+pub type Remark = bolted | hint(Hint)
 pub var remark: Remark? = none
+pub live hint: Hint? = if @remark is some(:hint(found)) { found } else { none }
 
 // The band that's outlined on the shell.
 pub var chosen_band: Size = 0
@@ -39,6 +41,23 @@ pub fn cycle(panel: Size, is_backward: Bool) {
   }
 
   @game.mark(panel, next_mark(@game.marks[panel], is_backward))
+  after_change()
+}
+
+pub fn ask_for_hint() {
+  found = hint_for(@game) else return
+  @remark = :hint(found)
+  @chosen_band = found.band() else @chosen_band
+}
+
+// Takes the hint's step, or clears its mistake.
+pub fn follow_hint() {
+  shown = @hint else return
+  match shown {
+    :mistake(panel) => @game.mark(panel, :undecided)
+    :step(step) => @game.mark(step.panel, step.mark)
+  }
+
   after_change()
 }
 

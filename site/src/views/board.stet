@@ -18,7 +18,12 @@ fn panel_under(lens: Lens, event: PointerEvent) -> Size? {
   play.system.sphere.panel_at(try camera.point_under(Vec2 { x: event.x, y: event.y }))
 }
 
-live focus = Focus { band: play.chosen_band, hovered: play.hovered, faulty: play.strays }
+live focus = Focus {
+  band: play.chosen_band,
+  hovered: play.hovered,
+  hinted: play.hint?.panel(),
+  faulty: play.strays,
+}
 
 // The shell is still for most of a game, so it's only painted when something has changed.
 fn keep_painted(canvas: HTMLCanvasElement, lens: Lens) {

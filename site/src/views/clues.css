@@ -70,8 +70,3 @@ li { margin: 0 }
 .tally :global(svg) { flex: none; margin-right: 0.3rem }
 .tally b { margin-left: 0.1rem; color: var(--ink); font-size: 1.1rem; line-height: 1.2 }
 .tally.wrong, .tally.wrong b { color: var(--alarm) }
-
-.strip { grid-column: 1 / -1; display: flex; gap: 2px; height: 0.5rem }
-.strip i { flex: 1; border-radius: 2px; background: var(--panel) }
-.strip .mark-solid { box-shadow: inset 0 0 0 1px #303a5e }
-.strip .hovered { outline: 2px solid white }

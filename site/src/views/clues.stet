@@ -6,6 +6,7 @@ import ../rules/game { promise }
 import ../rules/plan { Band }
 import ../state/motion
 import ../state/play
+import ./strip { Strip }
 
 pub view Clues() {
   <section class="clues" aria-label="Planets">
@@ -26,6 +27,7 @@ view Clue(index: Size, band: Band) {
   live planet = planet_of(index)
   live so_far = measure(band.ring(play.game.marks))
   live state = promise(band, play.game.marks)
+  live hovered_at = if play.hovered is some(panel) { band.panels.find(panel) } else { none }
   live label = "{@planet.label}: {@so_far.windows} of {band.clue.windows} windows, "
     + "longest dark {@so_far.longest_dark} of {band.clue.longest_dark}"
     + match @state {
@@ -39,7 +41,7 @@ view Clue(index: Size, band: Band) {
     class="plain clue"
     class.kept={@state is :kept}
     class.broken={@state is :broken(_)}
-    class.crossed={play.hovered is some(panel) and band.panels.has(panel)}
+    class.crossed={@hovered_at is not none}
     style.--planet={@planet.color}
     aria-label={@label}
     aria-pressed={play.chosen_band == index}
@@ -60,10 +62,6 @@ view Clue(index: Size, band: Band) {
       <Icon name={icons.moon}/>
       <span>"{@so_far.longest_dark}/"<b>"{band.clue.longest_dark}"</b></span>
     </span>
-    <span class="strip">
-      for panel in band.panels key panel {
-        <i class="mark-{play.game.marks[panel].name}" class.hovered={play.hovered == panel}></i>
-      }
-    </span>
+    <Strip ring={band.ring(play.game.marks)} pointed={@hovered_at}/>
   </button>
 }

@@ -1,9 +1,14 @@
 .desk { display: grid; gap: 0.25rem; padding: 0 1rem 0.75rem }
 
 /* It keeps its height, so that the globe doesn't jump as the advice changes. */
-.advice { display: grid; place-content: center; gap: 0.2rem; height: 3.6rem; text-align: center }
+.advice { display: grid; place-content: end center; gap: 0.3rem; padding-bottom: 0.4rem; height: 3.6rem; text-align: center }
 .advice p { margin: 0; color: var(--faint-ink); line-height: 1.3; text-wrap: balance }
 .advice .alarm { color: var(--alarm) }
+.advice .hint { color: var(--ink) }
 .advice .triumph { color: var(--daylight); font-family: var(--font-heading); font-size: 1.4rem }
 
 .buttons { display: flex; justify-content: center; gap: 0.4rem }
+.buttons .primary { min-width: 6.5rem }
+
+.ways { display: grid; gap: 3px; width: min(22rem, 100%); margin-inline: auto }
+.ways:empty { display: none }

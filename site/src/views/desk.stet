@@ -1,7 +1,10 @@
 // The line of advice and the buttons under the globe.
 import icons { Icon }
 import ../advice
+import ../rules/hint { Hint }
+import ../state/motion
 import ../state/play
+import ./strip { Strip }
 
 pub view Desk() {
   <div class="desk">
@@ -20,6 +23,14 @@ pub view Desk() {
       >
         <Icon name={icons.eraser}/>"Start over"
       </button>
+      <button class="primary" disabled={play.is_solved} on.click={motion.press_hint()}>
+        <Icon name={icons.lightbulb}/>
+        match play.hint {
+          none => "Hint"
+          some(:mistake(_)) => "Clear it"
+          some(:step(_)) => "Mark it"
+        }
+      </button>
     </div>
   </div>
 }
@@ -27,11 +38,25 @@ pub view Desk() {
 view Advice() {
   if play.is_solved {
     <p class="triumph">"Every planet has the daylight that it was promised."</p>
+  } else if play.hint is some(hint) {
+    <Explanation hint={hint}/>
   } else if play.remark == :bolted {
     <p>"That panel is bolted in place. It came with the puzzle."</p>
   } else if advice.warning(play.game, play.chosen_band) is some(warning) {
     <p class="alarm">{warning}</p>
   } else {
     <p>{advice.progress(play.game)}</p>
+  }
+}
+
+view Explanation(hint: Hint) {
+  <p class="hint">{advice.explain(play.game, hint)}</p>
+  if hint.band() is some(band) {
+    panels = play.game.puzzle.plan.bands[band].panels
+    <div class="ways">
+      for at, way in advice.ways_left(play.game, hint) key at {
+        <Strip ring={way} pointed={panels.find(hint.panel())}/>
+      }
+    </div>
   }
 }

@@ -1,7 +1,7 @@
-import test_tabs { css }
+import test_tabs { css, wait }
 import ../helpers {
-  ball, click_panel, edge_color, givens, open_page, painted_mark, painted_shell, settle, solution,
-  solve, status,
+  ball, board, camera_of, click_panel, edge_color, givens, open_page, painted_mark, painted_shell,
+  settle, solution, solve, status,
 }
 
 with test_tabs
@@ -60,4 +60,39 @@ test "the shell is solved by its last mark, and then takes no more" {
   click_panel(tab, 33, times: 2)
   expect status(tab) == "Every planet has the daylight that it was promised."
   expect tab.count(css(".clue.kept")) == 5
+}
+
+test "a hint gives a reason and turns to its panel, and marks it only if asked again" {
+  tab = open_page()
+  tab.click("Hint")
+  wait(2s)
+  expect status(tab)
+    == "A window here would leave no room for Clover's dark stretch of 3, so it's solid."
+  expect tab.texts(css(".dial .title")) == ["Clover"]
+  expect tab.name_of(css(".wedge.hinted")) == "Panel 6, undecided"
+  middle = camera_of(tab, :globe).middle
+  tab.point_at(board(:globe), middle.x, middle.y)
+  expect tab.count(css(".wedge.hinted.hovered")) == 1
+
+  tab.click("Mark it")
+  expect tab.name_of(css("#panel-24")) == "Panel 6, solid" and tab.count(css(".hinted")) == 0
+}
+
+test "a hint points out a mistake that breaks no clue yet" {
+  tab = open_page()
+  click_panel(tab, 9)
+  expect status(tab) == "28 panels left to decide."
+  tab.click("Hint")
+  expect status(tab) == "This panel is marked wrongly."
+  tab.click("Clear it")
+  expect tab.name_of(css("#panel-9")) == "Panel 9, undecided"
+}
+
+test "a hint is withdrawn when the shell changes under it" {
+  tab = open_page()
+  tab.click(css("#panel-33"))
+  tab.click("Hint")
+  expect tab.is_visible("Mark it")
+  tab.click("Undo")
+  expect tab.is_visible("Hint") and not tab.is_visible("Mark it")
 }

@@ -10,6 +10,7 @@ tspan { fill: var(--ink); font-size: 13px; font-weight: 700 }
 .wedge[aria-disabled="true"] { cursor: default; opacity: 1 }
 .wedge path { fill: var(--panel); stroke: #434f7c; stroke-width: 0.8; stroke-linejoin: round; transition: fill 0.14s }
 .wedge.hovered path, .wedge:focus-visible path { stroke: white; stroke-width: 1.8 }
+.wedge.hinted path { stroke: white; stroke-width: 3 }
 
 .mark-solid .bolt { fill: #8390b6 }
 .mark-open .bolt { fill: #3a2c22 }

@@ -73,6 +73,7 @@ view Wedge(panel: Size, number: Int, from: F64, to: F64) {
     id="panel-{panel}"
     class="wedge mark-{@mark.name}"
     class.hovered={play.hovered == panel}
+    class.hinted={play.hint?.panel() == panel}
     role="button"
     tabindex="0"
     aria-label={@label}

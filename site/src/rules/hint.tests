@@ -1,0 +1,23 @@
+import random
+import ../setter { Star, set_puzzle }
+import ./marks { parse, positions }
+import ./puzzle { cube_puzzle }
+
+expect hint_for(Game(cube_puzzle(), parse("#.o." + "...#"))) == :mistake(2)
+expect hint_for(Game(cube_puzzle(), parse("#o#o" + "####"))) is none
+
+test "counting is suggested before dark stretches are" {
+  step = Step { panel: 4, mark: :solid, reason: :breach(1, :too_many_windows) }
+  expect hint_for(Game(cube_puzzle())) == :step(step)
+}
+
+test "there's a hint until the end, in whatever order the player has found panels" {
+  var game = Game(set_puzzle(each(Star.dwarf, Star.sun, Star.giant), each(1..=3)).puzzle)
+  var rng = random.new(each(1, 2))
+  while not game.is_solved() {
+    hint = hint_for(game) else panic("the hints ran out")
+    found_alone = rng.choice(positions(game.marks, :undecided)) else panic("it isn't solved")
+    panel = if rng.chance(0.2) { found_alone } else { hint.panel() }
+    game.mark(panel, copy game.puzzle.solution[panel])
+  }
+}
