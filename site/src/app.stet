@@ -3,10 +3,14 @@ import ./views/board { Board }
 import ./views/clues { Clues }
 import ./views/desk { Desk }
 import ./views/dial { Dial }
+import ./views/picker { Picker }
 
 view Page() {
   <div class="app dark star-{play.system.star.name}">
-    <header><h1>"Windows in the Sun Shell"</h1></header>
+    <header>
+      <h1>"Windows in the Sun Shell"</h1>
+      <Picker/>
+    </header>
     <Clues/>
     <main class="stage">
       <Board lens={:globe} label="The shell"/>

@@ -1,5 +1,6 @@
 // Makes puzzles. It hides a shell, picks orbits that cover it, and then gives away only the panels
 // that the player couldn't do without.
+import json { Json }
 import random { Rng }
 import ./rules/daylight { measure }
 import ./rules/deduce { deduce }
@@ -17,6 +18,8 @@ pub table Star | label: Str   | steps: Size | planets: Size | most_layouts: Size
   sun          | "Yellow sun" | 3           | 8             | 3                  | 0.026
   giant        | "Blue giant" | 4           | 11            | 5                  | 0.019
 }
+
+pub Star is Json
 
 // A puzzle, and where its panels and planets are. Each band has the orbit with the same index.
 pub data System { star: Star, sphere: Sphere, orbits: List<Orbit>, puzzle: Puzzle }

@@ -15,9 +15,11 @@ test "there's a hint until the end, in whatever order the player has found panel
   var game = Game(set_puzzle(each(Star.dwarf, Star.sun, Star.giant), each(1..=3)).puzzle)
   var rng = random.new(each(1, 2))
   while not game.is_solved() {
-    hint = hint_for(game) else panic("the hints ran out")
+    hint = hint_for(game) else break
     found_alone = rng.choice(positions(game.marks, :undecided)) else panic("it isn't solved")
     panel = if rng.chance(0.2) { found_alone } else { hint.panel() }
     game.mark(panel, copy game.puzzle.solution[panel])
   }
+
+  expect game.is_solved()
 }

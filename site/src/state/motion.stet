@@ -5,7 +5,7 @@ import ../space/point { Point, point }
 import ./play
 
 pub var turn = first_turn
-pub var looks: List<Look> = play.game.marks.map(look_of)
+pub var looks: List<Look> = []
 
 // How fast the shell is coasting after a flick, in radians a second.
 var drift = point(0.0, 0.0, 0.0)
@@ -48,6 +48,11 @@ pub fn spin_by(spin: Point) { @turn = spun(@turn, spin) }
 pub fn coast(speed: Point) { @drift = speed }
 
 task animate {
+  restart on play.choice
+
+  hold()
+  @turn = first_turn
+  @looks = play.game.marks.map(look_of)
   var last_frame = await Window.next_frame()
   loop {
     now = await Window.next_frame()

@@ -1,11 +1,17 @@
 // The puzzle that's on the screen, and what the player has done to it.
+import router
+import storage
+import ../progress { Choice, Number, Progress }
 import ../rules/game { Game }
 import ../rules/hint { Hint, hint_for }
 import ../rules/marks { Mark }
 import ../setter { Star, set_puzzle }
 
-pub var system = set_puzzle(:dwarf, 1)
-pub var game = Game(@system.puzzle)
+live saved = storage.slot("sun-shell", Progress(), on.outside_change: catch_up())
+
+pub var choice = Choice.read(router.query("star"), router.query("shell")) else @saved.value.latest()
+pub var system = set_puzzle(@choice.star, @choice.number)
+pub var game = Game(@system.puzzle, @saved.value.marks(@choice))
 pub live is_solved = @game.is_solved()
 pub live strays = @game.puzzle.plan.joins.strays(@game.marks)
 
@@ -76,4 +82,42 @@ pub fn start_over() {
   after_change()
 }
 
-fn after_change() { @remark = none }
+fn after_change() {
+  @remark = none
+  (choice_now, marks) = (@choice, @game.marks)
+  @saved.change(it => it.keep(choice_now, marks))
+}
+
+// Takes up the marks that another tab has made. Undo starts afresh, or it would erase them.
+fn catch_up() {
+  marks = @saved.value.marks(@choice)
+  if marks.is_empty() or marks == @game.marks { return }
+  @game = Game(@system.puzzle, marks)
+  @remark = none
+}
+
+pub fn open_star(star: Star) { open(@saved.value.latest_of(star)) }
+
+// Goes on or back by this many puzzles.
+pub fn step(count: Int) {
+  open(Choice { ..@choice, number: Number.of(@choice.number + count) else return })
+}
+
+fn open(next: Choice) {
+  if next == @choice { return }
+  @choice = next
+  @system = set_puzzle(next.star, next.number)
+  @game = Game(@system.puzzle, @saved.value.marks(next))
+  @chosen_band = 0
+  @hovered = none
+  @remark = none
+}
+
+// The address names the puzzle, so that it can be sent to a friend.
+task note_visit {
+  restart on @choice
+
+  visited = @choice
+  @saved.change(it => it.visit(visited))
+  router.replace("?star={visited.star.name}&shell={visited.number}")
+}

@@ -5,6 +5,7 @@ import extra/gestures
 import ../paint/strokes { fresh_pen }
 import ../paint/bands { Focus, paint_bands }
 import ../paint/shell { Look, paint_shell }
+import ../progress { Choice }
 import ../space/camera { Camera, Lens }
 import ../state/motion
 import ../state/play
@@ -27,11 +28,11 @@ live focus = Focus {
 
 // The shell is still for most of a game, so it's only painted when something has changed.
 fn keep_painted(canvas: HTMLCanvasElement, lens: Lens) {
-  var painted: (Camera, F64, List<Look>, Focus)? = none
+  var painted: (Choice, Camera, F64, List<Look>, Focus)? = none
   loop {
     _ = await Window.next_frame()
     camera = camera_for(lens, F64(canvas.client_width), F64(canvas.client_height))
-    scene = (camera, window.device_pixel_ratio, motion.looks, @focus)
+    scene = (play.choice, camera, window.device_pixel_ratio, motion.looks, @focus)
     if painted == scene { continue }
     painted = scene
 

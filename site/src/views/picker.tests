@@ -1,0 +1,77 @@
+import test_tabs { BrowserTab, css }
+import ../helpers { givens, open_page, painted_shell, settle, status }
+
+with test_tabs
+
+fn first_wedge(tab: BrowserTab) -> Text { tab.name_of(css("#panel-0")) }
+
+test "each star has its own planets, and the address names the puzzle" {
+  tab = open_page()
+  expect tab.address() == "/?star=dwarf&shell=1" and tab.is_disabled("Previous shell")
+  tab.click("Blue giant")
+  tab.click("Next shell")
+  settle()
+  expect tab.address() == "/?star=giant&shell=2" and tab.count(css(".clue")) == 11
+
+  // The last planet is one that the red dwarf doesn't have.
+  tab.click(css("#clue-10"))
+  tab.click("Red dwarf")
+  settle()
+  expect painted_shell(tab) == givens and tab.texts(css(".dial .title")) == ["Azure"]
+  tab.click("Blue giant")
+  expect tab.is_visible("Shell 2")
+}
+
+test "a link opens its puzzle, and so does the next visit" {
+  tab = open_page("/?star=sun&shell=40")
+  clues = tab.texts(css(".tally"))
+  expect tab.is_visible("Shell 40") and clues.size == 16
+  tab.visit(each("/", "/?star=comet&shell=0"))
+  expect tab.is_visible("Shell 40") and tab.texts(css(".tally")) == clues
+}
+
+test "marks outlast a reload, and a look at another puzzle" {
+  tab = open_page()
+  tab.right_click(css("#panel-0"))
+  tab.reload()
+  expect first_wedge(tab) == "Panel 1, open"
+  tab.click("Next shell")
+  expect tab.is_disabled("Start over") and tab.is_disabled("Undo")
+  tab.click("Previous shell")
+  expect first_wedge(tab) == "Panel 1, open"
+}
+
+test "two tabs on one puzzle build the same shell" {
+  (left, right) = (open_page(), open_page())
+  left.right_click(css("#panel-0"))
+  right.click(css("#panel-33"))
+  expect status(left) == "27 panels left to decide." and status(right) == status(left)
+  expect left.is_disabled("Undo")
+  right.click("Undo")
+  expect first_wedge(left) == "Panel 1, open" and status(left) == "28 panels left to decide."
+}
+
+test "a tab that's on another puzzle leaves this one alone" {
+  (left, right) = (open_page(), open_page("/?star=dwarf&shell=2"))
+  left.right_click(css("#panel-0"))
+  right.click("Hint")
+  right.click("Mark it")
+  expect left.is_enabled("Undo")
+  left.reload()
+  expect first_wedge(left) == "Panel 1, open"
+}
+
+test "a save that's damaged gives a fresh puzzle" {
+  tab = open_page()
+  tab.store(:local, "sun-shell", each("\{", `{"shells": {"dwarf-1": "##o"}}`))
+  tab.reload()
+  expect first_wedge(tab) == "Panel 1, undecided" and tab.is_disabled("Start over")
+}
+
+test "the game goes on when nothing can be saved" {
+  tab = open_page()
+  tab.set_storage_full(true)
+  tab.click(css("#panel-0"))
+  tab.click(css("#panel-0"))
+  expect first_wedge(tab) == "Panel 1, open"
+}
