@@ -50,6 +50,9 @@ h1 { margin: 0 auto 0 0; font-size: 1.35rem; font-weight: 500; letter-spacing: 0
 
 .board { display: block; width: 100%; height: 100%; min-height: 0; touch-action: none; cursor: grab }
 
+.globe, .sky { grid-area: 1 / 1 }
+.sky { width: 100%; height: 100%; min-height: 0; pointer-events: none }
+
 .instruments {
   grid-area: instruments;
   display: grid;

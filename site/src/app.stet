@@ -4,6 +4,7 @@ import ./views/clues { Clues }
 import ./views/desk { Desk }
 import ./views/dial { Dial }
 import ./views/picker { Picker }
+import ./views/sky { Sky }
 
 view Page() {
   <div class="app dark star-{play.system.star.name}">
@@ -14,12 +15,13 @@ view Page() {
     <Clues/>
     <main class="stage">
       <Board lens={:globe} label="The shell"/>
+      <Sky/>
       <Desk/>
     </main>
     <aside class="instruments">
       <figure>
         <Dial/>
-        <figcaption>"One whole orbit. The dots are planets that cross it."</figcaption>
+        <figcaption>"The whole band. Dots are crossings."</figcaption>
       </figure>
       <figure>
         <Board lens={:map} label="A flat map of the far side"/>

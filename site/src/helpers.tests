@@ -83,3 +83,13 @@ pub fn solve(tab: BrowserTab, leave_out: [Size] = []) {
     }
   }
 }
+
+// Opens the first puzzle as a player left it. With less motion, the planets stay where they start.
+pub fn open_saved(marks: Str) -> BrowserTab {
+  tab = open_page()
+  tab.set_reduced_motion(true)
+  tab.store(:local, "sun-shell", "\{\"shells\": \{\"dwarf-1\": \"{marks}\"}}")
+  tab.reload()
+  settle()
+  tab
+}

@@ -42,6 +42,12 @@ pub fn Orbit.point_at(self, angle: F64) -> Point {
   start * angle.cos() + @axis.cross(start) * angle.sin()
 }
 
+// The panel that's under the planet there.
+pub fn Orbit.panel_at(self, sphere: Sphere, angle: F64) -> Size {
+  below = @point_at(angle)
+  @panels.max_by(panel => sphere.panels[panel].center.dot(below)) else panic("a band isn't empty")
+}
+
 // The point of the orbit that's nearest to `target`.
 pub fn Orbit.point_near(self, target: Point) -> Point {
   (target - @axis * target.dot(@axis)).normalize() else @point_at(0.0)

@@ -7,7 +7,10 @@ import ./point { point }
 fn panels_passed(sphere: Sphere, orbit: Orbit) -> List<Size> {
   var passed = List<Size>()
   for step in 0..1000 {
-    panel = sphere.panel_at(orbit.point_at(tau * F64(step) / 1000.0))
+    // An angle of 0 is on one of the sphere's mirror planes, where two panels can be equally near.
+    angle = tau * (F64(step) + 0.5) / 1000.0
+    panel = sphere.panel_at(orbit.point_at(angle))
+    expect orbit.panel_at(sphere, angle) == panel
     if not passed.has(panel) { passed.push(panel) }
   }
 

@@ -1,11 +1,17 @@
 // Everything that moves from one frame to the next.
 import ../paint/shell { Look, look_of }
-import ../space/camera { Turn, facing, first_turn, front, spun }
+import ../paint/worlds { SkyTime }
+import ../space/camera { Camera, Lens, Turn, facing, first_turn, front, spun }
 import ../space/point { Point, point }
 import ./play
 
 pub var turn = first_turn
 pub var looks: List<Look> = []
+pub var time = SkyTime {}
+
+pub fn camera_for(lens: Lens, width: F64, height: F64) -> Camera {
+  Camera(lens, @turn, width, height, zoom: if lens == :globe { @time.zoom() } else { 1.0 })
+}
 
 // How fast the shell is coasting after a flick, in radians a second.
 var drift = point(0.0, 0.0, 0.0)
@@ -52,6 +58,7 @@ task animate {
 
   hold()
   @turn = first_turn
+  @time = SkyTime {}
   @looks = play.game.marks.map(look_of)
   var last_frame = await Window.next_frame()
   loop {
@@ -64,8 +71,24 @@ task animate {
 }
 
 fn advance(seconds: F64) {
+  // For someone who has asked for less motion, nothing drifts, and each change is over at once.
+  if Window.matches_media("(prefers-reduced-motion: reduce)") {
+    @drift = point(0.0, 0.0, 0.0)
+    move_all(10.0)
+  } else {
+    @time.seconds += seconds * (1.0 + 2.0 * @time.dawn)
+    move_all(seconds)
+  }
+}
+
+fn move_all(seconds: F64) {
   move_shell(seconds)
   move_panels(seconds)
+  @time.dawn = if play.is_solved {
+    toward(@time.dawn, 1.0, seconds / 3.5)
+  } else {
+    toward(@time.dawn, 0.0, seconds * 2.0)
+  }
 }
 
 fn move_shell(seconds: F64) {

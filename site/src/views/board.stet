@@ -7,12 +7,8 @@ import ../paint/bands { Focus, paint_bands }
 import ../paint/shell { Look, paint_shell }
 import ../progress { Choice }
 import ../space/camera { Camera, Lens }
-import ../state/motion
+import ../state/motion { camera_for }
 import ../state/play
-
-fn camera_for(lens: Lens, width: F64, height: F64) -> Camera {
-  Camera(lens, motion.turn, width, height)
-}
 
 fn panel_under(lens: Lens, event: PointerEvent) -> Size? {
   camera = camera_for(lens, event.width, event.height)
@@ -38,7 +34,7 @@ fn keep_painted(canvas: HTMLCanvasElement, lens: Lens) {
 
     pen = fresh_pen(canvas) else return
     paint_shell(pen, camera, play.system, motion.looks)
-    paint_bands(pen, camera, play.system, @focus)
+    if lens == :map or not play.is_solved { paint_bands(pen, camera, play.system, @focus) }
   }
 }
 

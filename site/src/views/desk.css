@@ -5,10 +5,12 @@
 .advice p { margin: 0; color: var(--faint-ink); line-height: 1.3; text-wrap: balance }
 .advice .alarm { color: var(--alarm) }
 .advice .hint { color: var(--ink) }
-.advice .triumph { color: var(--daylight); font-family: var(--font-heading); font-size: 1.4rem }
+.triumph { display: flex; align-items: center; gap: 1rem }
+.triumph p { color: var(--daylight); font-family: var(--font-heading); font-size: 1.3rem }
+.triumph button { flex: none }
 
 .buttons { display: flex; justify-content: center; gap: 0.4rem }
-.buttons .primary { min-width: 6.5rem }
+.buttons > :last-child { min-width: 6.5rem }
 
 .ways { display: grid; gap: 3px; width: min(22rem, 100%); margin-inline: auto }
 .ways:empty { display: none }

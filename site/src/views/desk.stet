@@ -23,7 +23,11 @@ pub view Desk() {
       >
         <Icon name={icons.eraser}/>"Start over"
       </button>
-      <button class="primary" disabled={play.is_solved} on.click={motion.press_hint()}>
+      <button
+        class={if play.is_solved { "ghost" } else { "primary" }}
+        disabled={play.is_solved}
+        on.click={motion.press_hint()}
+      >
         <Icon name={icons.lightbulb}/>
         match play.hint {
           none => "Hint"
@@ -37,7 +41,12 @@ pub view Desk() {
 
 view Advice() {
   if play.is_solved {
-    <p class="triumph">"Every planet has the daylight that it was promised."</p>
+    <div class="triumph">
+      <p>"Every planet has the daylight that it was promised."</p>
+      <button class="primary" on.click={play.step(1)}>
+        "Build another"<Icon name={icons.arrow_right}/>
+      </button>
+    </div>
   } else if play.hint is some(hint) {
     <Explanation hint={hint}/>
   } else if play.remark == :bolted {

@@ -1,0 +1,51 @@
+import test_tabs { BrowserTab, TestColor, css, wait }
+import ../helpers { board, click_panel, open_saved, settle, solution }
+import ../paint/worlds { SkyTime, World, pixel_of, world_at }
+import ../setter { set_puzzle }
+import ../space/camera { Camera, first_turn }
+
+with test_tabs
+
+const system = set_puzzle(:dwarf, 1)
+
+// How much light the sky has on the way out to a planet, which is at 1.
+fn light_toward(tab: BrowserTab, band: Size, dawn: F64, way: F64 = 1.0) -> Int {
+  box = tab.bounding_box(board(:globe))
+  camera = Camera(:globe, first_turn, box.width, box.height, zoom: SkyTime { dawn }.zoom())
+  world = world_at(SkyTime { dawn }, band, 5)
+  pixel = pixel_of(camera, system, World { ..world, distance: 1.0 + (world.distance - 1.0) * way })
+  color = tab.color_at(css(".sky"), pixel.x, pixel.y)
+  max(color.r, max(color.g, color.b)) * color.a / 255
+}
+
+test "the planets are dark until the last panel is marked, and again if that's undone" {
+  tab = open_saved("." + solution[1..])
+  for band in 0..5 { expect light_toward(tab, band, 0.0) < 130 }
+  click_panel(tab, 0, times: 2)
+  settle()
+  for band in 0..5 { expect light_toward(tab, band, 1.0) > 180 }
+  tab.click("Undo")
+  settle()
+  for band in 0..5 { expect light_toward(tab, band, 0.0) < 130 }
+}
+
+test "a beam reaches Azure, which is over a window, and not Frost, which isn't" {
+  tab = open_saved(solution)
+  expect light_toward(tab, 0, 1.0, way: 0.6) > 150
+  expect light_toward(tab, 4, 1.0, way: 0.6) < 60
+}
+
+test "the planets move, unless less motion was asked for" {
+  tab = open_saved(solution)
+  wait(2s)
+  expect light_toward(tab, 4, 1.0) > 180
+  tab.set_reduced_motion(false)
+  wait(2s)
+  expect light_toward(tab, 4, 1.0) < 130
+}
+
+test "a solved shell leads on to the next" {
+  tab = open_saved(solution)
+  tab.click("Build another")
+  expect tab.is_visible("Shell 2") and tab.is_enabled("Hint")
+}
