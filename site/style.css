@@ -12,6 +12,14 @@
   --font-heading: "Iowan Old Style", "Palatino Linotype", Palatino, Georgia, serif;
 }
 
+/* Stet's controls take their colors from these. */
+.app {
+  --background: var(--space);
+  --muted: #171d33;
+  --accent: #1e2642;
+  --border: var(--line);
+}
+
 /* These match the colors that the canvases are painted in. */
 .star-dwarf { --daylight: #ffb268 }
 .star-sun { --daylight: #ffde78 }

@@ -1,16 +1,32 @@
+// Windows in the Sun Shell. README.md says what's in each folder.
+import icons { Icon }
+import site
+import widgets/shortcuts
+import ./state/keys
 import ./state/play
 import ./views/board { Board }
 import ./views/clues { Clues }
 import ./views/desk { Desk }
 import ./views/dial { Dial }
+import ./views/help { Help }
 import ./views/picker { Picker }
 import ./views/sky { Sky }
 
+const config = site.Config { base: "./" }
+
 view Page() {
-  <div class="app dark star-{play.system.star.name}">
+  var listener = shortcuts.Listener()
+
+  <div
+    class="app dark star-{play.system.star.name}"
+    on.keydown={if @listener.press(event, keys.commands) is some(order) { keys.obey(order) }}
+  >
     <header>
       <h1>"Windows in the Sun Shell"</h1>
       <Picker/>
+      <button class="ghost help-button" on.click={keys.show_help(true)}>
+        <Icon name={icons.circle_question_mark}/><span>"How to play"</span>
+      </button>
     </header>
     <Clues/>
     <main class="stage">
@@ -25,8 +41,9 @@ view Page() {
       </figure>
       <figure>
         <Board lens={:map} label="A flat map of the far side"/>
-        <figcaption>"The far side"</figcaption>
+        <figcaption>"The far side, seen through the shell"</figcaption>
       </figure>
     </aside>
+    if keys.is_help_open { <Help/> }
   </div>
 }

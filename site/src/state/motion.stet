@@ -24,6 +24,12 @@ pub fn hold() {
   @goal = none
 }
 
+pub fn glide_by(spin: Point) {
+  next = spun(@goal else @turn, spin)
+  hold()
+  @goal = next
+}
+
 fn bring_to_front(place: Point) {
   hold()
   @goal = facing(@turn, place)

@@ -1,0 +1,53 @@
+// What the keyboard does. The help sheet lists these same commands.
+import widgets/shortcuts { Command }
+import ../space/point { point }
+import ./motion
+import ./play
+
+pub type Order =
+  | left
+  | right
+  | up
+  | down
+  | next_planet
+  | previous_planet
+  | hint
+  | undo
+  | redo
+  | help
+
+pub const commands: List<Command<Order>> = [
+  Command { id: :left, label: "Turn left", keys: "left" },
+  Command { id: :right, label: "Turn right", keys: "right" },
+  Command { id: :up, label: "Turn up", keys: "up" },
+  Command { id: :down, label: "Turn down", keys: "down" },
+  Command { id: :next_planet, label: "Next planet", keys: "n" },
+  Command { id: :previous_planet, label: "Previous planet", keys: "p" },
+  Command { id: :hint, label: "Hint", keys: "h" },
+  Command { id: :help, label: "How to play", keys: "?" },
+  Command { id: :undo, label: "Undo", keys: "mod+z" },
+  Command { id: :redo, label: "Redo", keys: "mod+shift+z" },
+]
+
+pub var is_help_open = false
+
+pub fn show_help(is_open: Bool) { @is_help_open = is_open }
+
+// How far one press of an arrow turns the shell, in radians.
+pub const arrow_turn = 0.4
+
+pub fn obey(order: Order) {
+  planets = play.system.orbits.size
+  match order {
+    :left => motion.glide_by(point(0.0, -arrow_turn, 0.0))
+    :right => motion.glide_by(point(0.0, arrow_turn, 0.0))
+    :up => motion.glide_by(point(-arrow_turn, 0.0, 0.0))
+    :down => motion.glide_by(point(arrow_turn, 0.0, 0.0))
+    :next_planet => motion.show_band((play.chosen_band + 1) % planets)
+    :previous_planet => motion.show_band((play.chosen_band + planets - 1) % planets)
+    :hint => motion.press_hint()
+    :undo => play.undo()
+    :redo => play.redo()
+    :help => show_help(true)
+  }
+}

@@ -1,0 +1,45 @@
+import test_tabs { css, role, wait }
+import ../helpers { givens, open_page, painted_shell, status }
+import ../space/camera { first_turn, spun }
+
+with test_tabs
+
+test "the arrows turn the shell the way that they point, and quick presses add up" {
+  tab = open_page()
+  for key in ["right", "right", "right", "up"] { tab.press(key) }
+  wait(2s)
+  turn = spun(spun(first_turn, point(0.0, 3.0 * arrow_turn, 0.0)), point(-arrow_turn, 0.0, 0.0))
+  expect painted_shell(tab, turn) == givens
+}
+
+test "N and P go round the planets" {
+  tab = open_page()
+  tab.press("p")
+  expect tab.texts(css(".dial .title")) == ["Frost"]
+  tab.press("n")
+  tab.press("n")
+  expect tab.texts(css(".dial .title")) == ["Briar"]
+}
+
+test "the keys for a hint, Undo and Redo work" {
+  tab = open_page()
+  tab.press("h")
+  tab.press("h")
+  expect status(tab) == "28 panels left to decide."
+  tab.press("ctrl+z")
+  expect tab.is_disabled("Undo")
+  tab.press("ctrl+shift+z")
+  expect status(tab) == "28 panels left to decide."
+}
+
+test "the help has a worked example, and the game's keys wait until it's closed" {
+  tab = open_page()
+  tab.press("?")
+  expect tab.is_visible("4 windows, and a longest dark of 4")
+  tab.press("h")
+  tab.press("escape")
+  expect tab.count(role(:dialog)) == 0 and tab.is_visible("Hint")
+  tab.click("How to play")
+  tab.click("Back to the shell")
+  expect tab.count(role(:dialog)) == 0
+}
