@@ -78,3 +78,41 @@ h1 { margin: 0 auto 0 0; font-size: 1.35rem; font-weight: 500; letter-spacing: 0
 }
 
 figcaption { order: -1; margin: 0; color: var(--faint-ink); font-size: 0.8rem }
+
+/* On a tablet, the planets become a row that scrolls sideways above the shell. */
+@media (width < 66rem) {
+  .app {
+    grid-template:
+      "header header" auto
+      "planets planets" auto
+      "stage instruments" minmax(0, 1fr)
+      / minmax(0, 1fr) 16rem;
+  }
+
+  h1 { font-size: 1.1rem }
+  .help-button span { display: none }
+}
+
+/* On a phone, the ring and the map go below the shell. */
+@media (width < 48rem) or ((width < 66rem) and (orientation: portrait)) {
+  .app {
+    grid-template: "header" auto "planets" auto "stage" auto "instruments" auto / minmax(0, 1fr);
+    align-content: start;
+    height: auto;
+    min-height: 100dvh;
+  }
+
+  .stage { grid-template-rows: min(100vw, 50dvh) auto }
+
+  .instruments {
+    grid-template-columns: repeat(auto-fit, minmax(17rem, 1fr));
+    grid-auto-rows: 21rem;
+    border-top: 1px solid var(--line);
+    border-left: none;
+  }
+}
+
+@media (width < 48rem) {
+  .app > header { flex-wrap: wrap; gap: 0.25rem; padding: 0.4rem 0.5rem }
+  h1 { flex: 1; padding-left: 0.25rem; font-size: 1rem; white-space: nowrap }
+}

@@ -24,7 +24,7 @@ view Page() {
     <header>
       <h1>"Windows in the Sun Shell"</h1>
       <Picker/>
-      <button class="ghost help-button" on.click={keys.show_help(true)}>
+      <button class="ghost help-button" aria-label="How to play" on.click={keys.show_help(true)}>
         <Icon name={icons.circle_question_mark}/><span>"How to play"</span>
       </button>
     </header>

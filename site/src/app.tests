@@ -1,4 +1,4 @@
-import test_tabs { wait }
+import test_tabs { css }
 import ./helpers {
   board, camera_of, click_panel, givens, lens_for, open_page, painted_mark, painted_shell,
   point_at_panel, settle,
@@ -58,4 +58,14 @@ test "a touch that's interrupted marks nothing, and the next tap works" {
   tab.finger_up()
   settle()
   expect painted_mark(tab, 9) == :solid
+}
+
+test "the page fits a phone and a tablet" {
+  tab = open_page("/?star=giant&shell=999999")
+  tab.resize(each(360, 820), 780)
+  settle()
+  expect not tab.overflows_horizontally(css("html"))
+  expect tab.bounding_box(board(:globe)).height > 340.0
+  hint = tab.bounding_box("Hint")
+  expect hint.y + hint.height < 780.0
 }

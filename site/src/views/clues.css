@@ -70,3 +70,19 @@ li { margin: 0 }
 .tally :global(svg) { flex: none; margin-right: 0.3rem }
 .tally b { margin-left: 0.1rem; color: var(--ink); font-size: 1.1rem; line-height: 1.2 }
 .tally.wrong, .tally.wrong b { color: var(--alarm) }
+
+@media (width < 66rem) {
+  .clues {
+    position: sticky;
+    top: 0;
+    z-index: 1;
+    overflow: visible;
+    padding: 0.4rem 0 0;
+    border-right: none;
+    border-bottom: 1px solid var(--line);
+  }
+
+  .legend { padding: 0 0.75rem 0.25rem }
+  ul { grid-auto-flow: column; grid-auto-columns: 15.5rem; overflow-x: auto; padding: 0 0.5rem 0.4rem; scroll-padding-inline: 2rem }
+  .clue { grid-template-columns: auto 1fr auto auto; padding-block: 0.35rem; border-color: var(--line) }
+}

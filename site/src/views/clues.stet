@@ -9,6 +9,13 @@ import ../state/play
 import ./strip { Strip }
 
 pub view Clues() {
+  // A hint or a key may choose a planet that has been scrolled out of the list.
+  task follow_choice {
+    restart on play.chosen_band
+
+    Window.scroll_into_view("clue-{play.chosen_band}")
+  }
+
   <section class="clues" aria-label="Planets">
     <div class="legend" aria-hidden="true">
       <span>"So far / promised"</span>

@@ -14,3 +14,12 @@
 
 .ways { display: grid; gap: 3px; width: min(22rem, 100%); margin-inline: auto }
 .ways:empty { display: none }
+
+@media (width < 48rem) {
+  .desk { padding-inline: 0.5rem }
+  .advice { height: 4.4rem; font-size: 0.875rem }
+  .triumph p { font-size: 1.05rem }
+  .buttons { gap: 0.1rem }
+  .buttons button { padding-inline: 0.5rem }
+  .buttons > :last-child { min-width: 5.5rem }
+}

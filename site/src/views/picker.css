@@ -1,3 +1,6 @@
+.segmented { background: var(--space); box-shadow: inset 0 0 0 1px var(--line) }
+.segmented [aria-pressed="true"] { background: #232c4d }
+
 .star-dot {
   flex: none;
   width: var(--dot);
@@ -13,3 +16,10 @@
 
 .stepper { display: flex; align-items: center }
 .stepper span { min-width: 4rem; text-align: center; white-space: nowrap; font-variant-numeric: tabular-nums }
+
+@media (width < 48rem) {
+  .segmented { order: 1; width: 100% }
+  .segmented button { flex: 1; padding-inline: 0.25rem }
+  .stepper button { width: 1.9rem; min-width: 0 }
+  .stepper span { min-width: 0 }
+}
