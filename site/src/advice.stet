@@ -34,8 +34,8 @@ fn broken_promise(game: Game, index: Size) -> Text? {
 pub fn progress(game: Game) -> Text {
   left = game.marks.count(mark => mark == :undecided)
   if game.marks == game.puzzle.givens {
-    "Give each planet its windows and its longest dark stretch, and keep the solid panels joined. "
-      + "Drag to turn. Click a blue panel to make it solid, and again to open it."
+    "Choose a planet to see its band, and drag to turn the shell. "
+      + "Click a panel to make it solid, and again to open it."
   } else {
     "{left.with_noun("panel", "panels")} left to decide."
   }

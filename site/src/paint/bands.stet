@@ -29,7 +29,7 @@ pub fn paint_bands(pen: Pen, camera: Camera, system: System, focus: Focus) {
     if band == focus.band { continue }
     is_crossed = focus.hovered is some(panel) and orbit.panels.has(panel)
     trace_track(pen, camera, orbit)
-    pen.global_alpha = if is_crossed { 1.0 } else if camera.lens == :map { 0.5 } else { 0.75 }
+    pen.global_alpha = if is_crossed { 1.0 } else if camera.lens == :map { 0.65 } else { 0.75 }
     stroke_with_edge(pen, planet_of(band).color, weight * if is_crossed { 3.5 } else { 1.6 })
   }
 

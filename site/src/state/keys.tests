@@ -35,7 +35,7 @@ test "the keys for a hint, Undo and Redo work" {
 test "the help has a worked example, and the game's keys wait until it's closed" {
   tab = open_page()
   tab.press("?")
-  expect tab.is_visible("4 windows, and a longest dark of 4")
+  expect tab.is_visible("5 windows, and a longest dark of 4")
   tab.press("h")
   tab.press("escape")
   expect tab.count(role(:dialog)) == 0 and tab.is_visible("Hint")

@@ -1,13 +1,19 @@
 .clues {
   grid-area: planets;
+  display: flex;
+  flex-direction: column;
   overflow-y: auto;
   padding: 0.75rem 0.6rem;
   border-right: 1px solid var(--line);
   background: var(--surface);
 }
 
-ul { display: grid; gap: 0.15rem; margin: 0; padding: 0; list-style: none }
+.planets { display: grid; gap: 0.15rem; margin: 0; padding: 0; list-style: none }
 li { margin: 0 }
+
+footer { margin-top: auto; padding: 0.75rem 0.6rem 0; color: var(--faint-ink); font-size: 0.8rem }
+footer p { margin: 0.5rem 0 0; line-height: 1.4 }
+.colors { margin: 0 }
 
 .legend {
   display: flex;
@@ -27,7 +33,7 @@ li { margin: 0 }
   align-items: center;
   gap: 0.2rem 0.5rem;
   width: 100%;
-  padding: clamp(0.25rem, 0.9vh, 0.6rem) 0.6rem;
+  padding: clamp(0.15rem, 2vh - 0.7rem, 0.6rem) 0.6rem;
   border: 1px solid transparent;
   border-radius: 0.6rem;
   color: var(--ink);
@@ -83,6 +89,7 @@ li { margin: 0 }
   }
 
   .legend { padding: 0 0.75rem 0.25rem }
-  ul { grid-auto-flow: column; grid-auto-columns: 15.5rem; overflow-x: auto; padding: 0 0.5rem 0.4rem; scroll-padding-inline: 2rem }
+  footer { display: none }
+  .planets { grid-auto-flow: column; grid-auto-columns: 15.5rem; overflow-x: auto; padding: 0 0.5rem 0.4rem; scroll-padding-inline: 2rem }
   .clue { grid-template-columns: auto 1fr auto auto; padding-block: 0.35rem; border-color: var(--line) }
 }

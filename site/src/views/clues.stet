@@ -6,6 +6,7 @@ import ../rules/game { promise }
 import ../rules/plan { Band }
 import ../state/motion
 import ../state/play
+import ./key { Key }
 import ./strip { Strip }
 
 pub view Clues() {
@@ -22,11 +23,18 @@ pub view Clues() {
       <span><Icon name={icons.sun}/>"Windows"</span>
       <span><Icon name={icons.moon}/>"Longest dark"</span>
     </div>
-    <ul>
+    <ul class="planets">
       for index, band in play.game.puzzle.plan.bands key index {
         <li><Clue index={index} band={band}/></li>
       }
     </ul>
+    <footer>
+      <Key class="colors"/>
+      <p>
+        "Give each planet its windows and its longest dark stretch, counted all the way around. "
+        "Keep the solid panels joined in one shell."
+      </p>
+    </footer>
   </section>
 }
 

@@ -3,9 +3,10 @@ import widgets/shortcuts
 import ../rules/daylight { measure }
 import ../rules/marks { parse }
 import ../state/keys
+import ./key { Key }
 import ./strip { Strip }
 
-const example = parse("##o###oo#o##")
+const example = parse("##o###oo#oo##")
 
 pub view Help() {
   <Dialog class="help" aria-label="How to play" on.close={keys.show_help(false)}>
@@ -14,11 +15,7 @@ pub view Help() {
       "We're closing our sun in a shell, and every planet has been promised its share of daylight. "
       "Decide which panels are solid, and which are left open as windows."
     </p>
-    <ul class="key">
-      <li><i class="mark-undecided"></i>"Undecided"</li>
-      <li><i class="mark-solid"></i>"Solid"</li>
-      <li><i class="mark-open"></i>"Open"</li>
-    </ul>
+    <Key class="colors"/>
     <ol>
       <li>
         "Each planet passes over a band of panels, which must have exactly its number of "
