@@ -3,6 +3,10 @@ import ../helpers {
   ball, board, camera_of, click_panel, edge_color, givens, open_page, painted_mark, painted_shell,
   settle, solution, solve, status,
 }
+import ../rules/game { Game }
+import ../rules/hint { hint_for }
+import ../rules/marks { spell }
+import ../setter { set_puzzle }
 
 with test_tabs
 
@@ -95,4 +99,25 @@ test "a hint is withdrawn when the shell changes under it" {
   expect tab.is_visible("Mark it")
   tab.click("Undo")
   expect tab.is_visible("Hint") and not tab.is_visible("Mark it")
+}
+
+// The marks on a blue giant at the point where a hint first compares five layouts.
+fn game_with_layouts() -> Game {
+  var game = Game(set_puzzle(:giant, 2).puzzle)
+  while hint_for(game) is some(:step(step)) and advice.ways_left(game, :step(step)).size < 5 {
+    game.mark(step.panel, step.mark)
+  }
+
+  game
+}
+
+test "a hint that compares layouts draws each of them, and they agree on its panel" {
+  tab = open_page("/?star=giant&shell=2")
+  marks = spell(game_with_layouts().marks)
+  tab.store(:local, "sun-shell", "\{\"shells\": \{\"giant-2\": \"{marks}\"}}")
+  tab.click("Hint")
+  expect status(tab) == "Only 5 layouts keep the promise to Neve, and this panel is solid in each."
+  expect tab.count(css(".ways .strip")) == 5
+  expect tab.count(css(".ways .pointed.mark-solid")) == 5
+  expect tab.count(css(".ways .mark-open")) == 5 * 8
 }
