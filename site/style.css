@@ -58,6 +58,7 @@ h1 { margin: 0 auto 0 0; font-size: 1.35rem; font-weight: 500; letter-spacing: 0
 
 .board { display: block; width: 100%; height: 100%; min-height: 0; touch-action: none; cursor: grab }
 
+.board.can-mark { cursor: pointer }
 .globe, .sky { grid-area: 1 / 1 }
 .sky { width: 100%; height: 100%; min-height: 0; pointer-events: none }
 

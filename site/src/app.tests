@@ -1,7 +1,7 @@
-import test_tabs { css }
+import test_tabs { css, wait }
 import ./helpers {
   board, camera_of, click_panel, givens, lens_for, open_page, painted_mark, painted_shell,
-  point_at_panel, settle,
+  point_at_panel, settle, status,
 }
 import ./rules/marks { Mark }
 import ./space/camera { first_turn, spun }
@@ -68,4 +68,37 @@ test "the page fits a phone and a tablet" {
   expect tab.bounding_box(board(:globe)).height > 340.0
   hint = tab.bounding_box("Hint")
   expect hint.y + hint.height < 780.0
+}
+
+test "a right click on the globe opens a panel at once" {
+  tab = open_page()
+
+  // The click lands in the middle of the globe, and a hint brings panel 24 there.
+  tab.click("Hint")
+  wait(2s)
+  tab.right_click(board(:globe))
+  expect tab.name_of(css("#panel-24")) == "Panel 6, open"
+}
+
+test "a flick sets the shell spinning, and a tap catches it without marking anything" {
+  tab = open_page()
+  tab.set_frame_rate(60)
+  middle = camera_of(tab, :globe).middle
+  tab.finger_down(board(:globe), 100.0, middle.y)
+  for step in 1..=5 {
+    wait(16ms)
+    tab.finger_move(board(:globe), 100.0 + 40.0 * F64(step), middle.y)
+  }
+
+  tab.finger_up()
+  wait(100ms)
+  tab.tap(board(:globe))
+  expect status(tab).starts_with("Choose a planet")
+  tab.tap(board(:globe))
+  expect not status(tab).starts_with("Choose a planet")
+}
+
+test "random clicks, keys and reloads never break the page" {
+  set_time_limit(3m)
+  open_page().run_random_steps(60)
 }

@@ -57,6 +57,7 @@ pub fn show_band(band: Size) {
 }
 
 pub fn spin_by(spin: Point) { @turn = spun(@turn, spin) }
+pub fn is_coasting() -> Bool { @drift.length() > 0.3 }
 pub fn coast(speed: Point) { @drift = speed }
 
 task animate {

@@ -42,7 +42,12 @@ pub view Board(lens: Lens, label: Str) {
   var pointers = gestures.Pointers.new()
   var flick = gestures.Flick.new()
 
+  // A tap that catches a spinning shell only stops it, since it wasn't aimed at a panel.
+  var is_catch = false
+
   fn press(event: PointerEvent) {
+    if event.button != 0 and event.button != 2 { return }
+    @is_catch = motion.is_coasting()
     @pointers.press(event)
     @flick = gestures.Flick.new()
     motion.hold()
@@ -61,9 +66,10 @@ pub view Board(lens: Lens, label: Str) {
 
   fn lift(event: PointerEvent) {
     if @pointers.lift(event) {
+      if @is_catch { return }
       panel = panel_under(lens, event) else return
       play.hover(panel)
-      play.cycle(panel, event.button == 2 or event.shift)
+      play.cycle(panel, event.button == 2 or event.shift or event.ctrl)
     } else if @flick.speed(event.time_stamp) is some((across, down)) {
       motion.coast(camera_for(lens, event.width, event.height).spin_for(across, down) * 1000.0)
     }
@@ -71,6 +77,7 @@ pub view Board(lens: Lens, label: Str) {
 
   <canvas
     class="board {lens.name}"
+    class.can-mark={play.hovered is some(panel) and not play.game.is_given(panel) and not play.is_solved}
     role="img"
     aria-label={label}
     on.mount={await keep_painted(element, lens)}
