@@ -1,5 +1,7 @@
 import test_tabs { BrowserTab, TestColor, css, wait }
-import ../helpers { ball, board, camera_of, click_panel, open_page, point_at_panel, settle }
+import ../helpers {
+  ball, board, camera_of, click_panel, edge_color, open_page, point_at_panel, settle,
+}
 
 with test_tabs
 
@@ -51,4 +53,16 @@ test "choosing a planet turns its track to the middle of the globe" {
   wait(2s)
   expect tab.texts(css(".clue[aria-pressed=true] .name")) == ["Clover"]
   expect is_green(tab.color_at(board(:globe), middle.x, middle.y))
+}
+
+fn is_azure(color: TestColor) -> Bool { color.r < 110 and color.g > 170 and color.b > 230 }
+
+// Azure passes over 33, 32, 9 and 36, and not over 34, 35 or 40.
+test "the chosen band is outlined where it meets the other panels" {
+  tab = open_page()
+  for (inside, outside) in [(9, 34), (9, 35), (32, 40)] {
+    expect is_azure(edge_color(tab, inside, outside))
+  }
+
+  expect not is_azure(edge_color(tab, 34, 35)) and not is_azure(edge_color(tab, 32, 36))
 }
