@@ -35,3 +35,11 @@ test "a band's layouts are compared only if there are few enough" {
 test "it stops where it would have to guess" {
   expect spell(deduce(cube_plan((2, 2), (0, 4)), parse("#..." + "...."), 9)) == "#.o." + "####"
 }
+
+test "nobody has to list the layouts of a band with more than eight undecided panels" {
+  count = each(8, 9)
+  panels: List<Size> = List.filled_by(count, at => at)
+  band = Band { panels, clue: Daylight { windows: 0, longest_dark: count } }
+  plan = Plan.of(circle(count), [band]) else panic("a circle is a ring")
+  expect layout_steps(plan, parse(".".repeat(count)), 0, 1).is_empty() == (count == 9)
+}

@@ -77,7 +77,9 @@ pub view Board(lens: Lens, label: Str) {
 
   <canvas
     class="board {lens.name}"
-    class.can-mark={play.hovered is some(panel) and not play.game.is_given(panel) and not play.is_solved}
+    class.can-mark={
+      play.hovered is some(panel) and not play.game.is_given(panel) and not play.is_solved
+    }
     role="img"
     aria-label={label}
     on.mount={await keep_painted(element, lens)}

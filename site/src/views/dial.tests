@@ -1,5 +1,6 @@
 import test_tabs { BrowserTab, css, wait }
 import ../helpers { board, camera_of, open_page }
+import ../planets { Planet }
 
 with test_tabs
 
@@ -13,6 +14,7 @@ test "the dial has the chosen band's panels in order, with the planets that cros
   expect tab.name_of(wedge(17)) == "Panel 1, undecided"
   expect tab.name_of(wedge(37)) == "Panel 3, undecided, crossed by Azure, crossed by Dusk"
   expect tab.name_of(wedge(34)) == "Panel 5, open, bolted, crossed by Frost"
+  expect tab.attribute(css("#panel-34 .crossing"), "fill") == "{Planet.frost.color}"
 }
 
 test "a click or a key goes forward through the marks, and a right click or Shift goes back" {

@@ -1,5 +1,5 @@
-import test_tabs { BrowserTab, css }
-import ../helpers { givens, open_page, painted_shell, settle, status }
+import test_tabs { BrowserTab, css, wait }
+import ../helpers { board, camera_of, givens, open_page, painted_shell, settle, status }
 
 with test_tabs
 
@@ -74,4 +74,27 @@ test "the game goes on when nothing can be saved" {
   tab.click(css("#panel-0"))
   tab.click(css("#panel-0"))
   expect first_wedge(tab) == "Panel 1, open"
+}
+
+test "a hint and a pointed panel don't follow the player to a smaller star" {
+  tab = open_page("/?star=giant&shell=2")
+  tab.click("Hint")
+  wait(2s)
+
+  // A finger's last panel stays picked out after it's lifted.
+  middle = camera_of(tab, :globe).middle
+  tab.finger_down(board(:globe), middle.x + 120.0, middle.y)
+  tab.finger_up()
+  tab.press("h")
+  expect tab.count(css(".crossed")) > 0 and tab.count(css("p.hint")) == 1
+  tab.tap("Red dwarf")
+  settle()
+  expect tab.count(css(".crossed")) == 0 and tab.count(css("p.hint")) == 0
+}
+
+test "a hint is withdrawn when another tab changes the shell" {
+  (left, right) = (open_page(), open_page())
+  left.click("Hint")
+  right.click(css("#panel-33"))
+  expect left.is_visible("Hint") and not left.is_visible("Mark it")
 }
