@@ -2,6 +2,7 @@
 import ../paint/shell { Look, look_of }
 import ../paint/worlds { SkyTime }
 import ../space/camera { Camera, Lens, Turn, facing, first_turn, front, spun }
+import ../space/orbit { Orbit }
 import ../space/point { Point, point }
 import ./play
 
@@ -60,11 +61,17 @@ pub fn spin_by(spin: Point) { @turn = spun(@turn, spin) }
 pub fn is_coasting() -> Bool { @drift.length() > 0.3 }
 pub fn coast(speed: Point) { @drift = speed }
 
+// A puzzle opens with its first band chosen, so that band shouldn't be out at the edge.
+fn opening_turn(orbit: Orbit) -> Turn {
+  nearest = orbit.point_near(front(first_turn))
+  if nearest.dot(front(first_turn)) > 0.9 { first_turn } else { facing(first_turn, nearest) }
+}
+
 task animate {
   restart on play.choice
 
   hold()
-  @turn = first_turn
+  @turn = opening_turn(play.system.orbits[0])
   @time = SkyTime {}
   @looks = play.game.marks.map(look_of)
   var last_frame = await Window.next_frame()
