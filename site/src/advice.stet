@@ -1,6 +1,6 @@
 // What the page tells the player about a shell that's under way.
 import ./planets { planet_of }
-import ./rules/clue { layouts }
+import ./rules/clue { Breach, layouts }
 import ./rules/deduce { Step }
 import ./rules/game { Game, promise }
 import ./rules/hint { Hint }
@@ -44,27 +44,30 @@ pub fn progress(game: Game) -> Text {
 pub fn explain(game: Game, hint: Hint) -> Text {
   :step(step) = hint else return "This panel is marked wrongly."
   match step.reason {
-    :breach(band, breach) => {
-      (name, clue) = (planet_of(band).label, game.puzzle.plan.bands[band].clue)
-      windows = clue.windows.with_noun("window", "windows")
-      match breach {
-        :too_many_windows => "{name} already has its {windows}, so this panel is solid."
-        :too_few_windows =>
-          "{name} needs every panel that's left to get its {windows}, so this one is open."
-        :dark_too_long => "A solid panel here would give {name} a dark stretch longer than {clue.longest_dark}, so it's open."
-        :no_room_for_dark => "A window here would leave no room for {name}'s dark stretch of {clue.longest_dark}, so it's solid."
-      }
-    }
+    :breach(band, breach) => explain_breach(game, band, breach)
     :split if step.mark == :solid => "A window here would cut the shell in two, so it's solid."
     :split => "A solid panel here could never join the rest of the shell, so it's open."
     :layouts(band) => {
-      name = planet_of(band).label
+      ending = "the promise to {planet_of(band).label}, and this panel is {step.mark.name}"
       match ways_left(game, hint).size {
-        1 =>
-          "Only one layout keeps the promise to {name}, and this panel is {step.mark.name} in it."
-        count => "Only {count} layouts keep the promise to {name}, and this panel is {step.mark.name} in each."
+        1 => "Only one layout keeps {ending} in it."
+        count => "Only {count} layouts keep {ending} in each."
       }
     }
+  }
+}
+
+fn explain_breach(game: Game, band: Size, breach: Breach) -> Text {
+  (name, clue) = (planet_of(band).label, game.puzzle.plan.bands[band].clue)
+  (windows, dark) = (clue.windows.with_noun("window", "windows"), clue.longest_dark)
+  match breach {
+    :too_many_windows => "{name} already has its {windows}, so this panel is solid."
+    :too_few_windows =>
+      "{name} needs every panel that's left to get its {windows}, so this one is open."
+    :dark_too_long =>
+      "A solid panel here would give {name} a dark stretch longer than {dark}, so it's open."
+    :no_room_for_dark =>
+      "A window here would leave no room for {name}'s dark stretch of {dark}, so it's solid."
   }
 }
 

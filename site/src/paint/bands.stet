@@ -12,12 +12,7 @@ import ./colors { alarm, night, white }
 import ./strokes { Pen, fill, stroke, trace_circle }
 
 // What's being pointed out to the player.
-pub data Focus {
-  band: Size? = none,
-  hovered: Size? = none,
-  hinted: Size? = none,
-  faulty: List<Size> = [],
-}
+pub data Focus { band: Size, hovered: Size? = none, hinted: Size? = none, faulty: List<Size> = [] }
 
 pub fn paint_bands(pen: Pen, camera: Camera, system: System, focus: Focus) {
   // Lines are thinner on a small canvas.
@@ -25,21 +20,13 @@ pub fn paint_bands(pen: Pen, camera: Camera, system: System, focus: Focus) {
   pen.save()
   trace_circle(pen, camera.middle, camera.radius - 1.0)
   pen.clip()
-  for band, orbit in system.orbits {
-    if band == focus.band { continue }
-    is_crossed = focus.hovered is some(panel) and orbit.panels.has(panel)
-    trace_track(pen, camera, orbit)
-    pen.global_alpha = if is_crossed { 1.0 } else if camera.lens == :map { 0.65 } else { 0.75 }
-    stroke_with_edge(pen, planet_of(band).color, weight * if is_crossed { 3.5 } else { 1.6 })
-  }
+  paint_other_tracks(pen, camera, system, focus, weight)
 
-  pen.global_alpha = 1.0
-  if focus.band is some(band) {
-    trace_border(pen, camera, system.sphere, system.orbits[band].panels)
-    stroke_with_edge(pen, planet_of(band).color, weight * 4.0)
-    trace_track(pen, camera, system.orbits[band])
-    stroke_with_edge(pen, planet_of(band).color, weight * 2.2)
-  }
+  (orbit, color) = (system.orbits[focus.band], planet_of(focus.band).color)
+  trace_border(pen, camera, system.sphere, orbit.panels)
+  stroke_with_edge(pen, color, weight * 4.0)
+  trace_track(pen, camera, orbit)
+  stroke_with_edge(pen, color, weight * 2.2)
 
   trace_border(pen, camera, system.sphere, focus.faulty)
   stroke_with_edge(pen, alarm.css(), weight * 5.0)
@@ -50,6 +37,19 @@ pub fn paint_bands(pen: Pen, camera: Camera, system: System, focus: Focus) {
 
   if focus.hinted is some(panel) { paint_pointer(pen, camera, system.sphere, panel, weight) }
   pen.restore()
+}
+
+// A track stands out while the pointer is on one of its panels.
+fn paint_other_tracks(pen: Pen, camera: Camera, system: System, focus: Focus, weight: F64) {
+  for band, orbit in system.orbits {
+    if band == focus.band { continue }
+    is_crossed = focus.hovered is some(panel) and orbit.panels.has(panel)
+    trace_track(pen, camera, orbit)
+    pen.global_alpha = if is_crossed { 1.0 } else { 0.7 }
+    stroke_with_edge(pen, planet_of(band).color, weight * if is_crossed { 3.5 } else { 1.6 })
+  }
+
+  pen.global_alpha = 1.0
 }
 
 // A hint's panel gets a heavy outline and a question mark.

@@ -21,6 +21,10 @@ fn arc(command: Str, from: F64, to: F64, radius: F64) -> Text {
   "{command} {start.0} {start.1} A {radius} {radius} 0 {flags} {end.0} {end.1}"
 }
 
+fn wedge_outline(from: F64, to: F64) -> Text {
+  "{arc("M", from, to, outer_radius)} {arc("L", to, from, inner_radius)} Z"
+}
+
 pub view Dial() {
   live planet = planet_of(play.chosen_band)
   live band = play.game.puzzle.plan.bands[play.chosen_band]
@@ -90,7 +94,7 @@ view Wedge(panel: Size, number: Int, from: F64, to: F64) {
     on.focus={play.hover(panel)}
     on.blur={play.hover(none)}
   >
-    <path d="{arc("M", from + 0.003, to - 0.003, outer_radius)} {arc("L", to - 0.003, from + 0.003, inner_radius)} Z"/>
+    <path d={wedge_outline(from + 0.003, to - 0.003)}/>
     if @is_given {
       (x, y) = spot(@middle, (inner_radius + outer_radius) / 2.0)
       <circle class="bolt" cx={x} cy={y} r="2"/>

@@ -37,7 +37,8 @@ pub view Help() {
     </ol>
     <p>
       "Click a panel on the globe, the map or the ring to make it solid, and again to open it. "
-      "A right click opens it at once. Bolted panels are given. There's one answer, and you never need to guess."
+      "A right click opens it at once. Bolted panels are given. "
+      "There's one answer, and you never need to guess."
     </p>
     <details>
       <summary>"Keys"</summary>
