@@ -56,7 +56,14 @@ h1 { margin: 0 auto 0 0; font-size: 1.35rem; font-weight: 500; letter-spacing: 0
 
 .stage { grid-area: stage; display: grid; grid-template: minmax(0, 1fr) auto / minmax(0, 1fr) }
 
-.board { display: block; width: 100%; height: 100%; min-height: 0; touch-action: none; cursor: grab }
+.board {
+  display: block;
+  width: 100%;
+  height: 100%;
+  min-height: 0;
+  touch-action: none;
+  cursor: grab;
+}
 
 .board.can-mark { cursor: pointer }
 .globe, .sky { grid-area: 1 / 1 }

@@ -7,8 +7,10 @@ import ../space/point { Point, point }
 import ./play
 
 pub var turn = first_turn
-pub var looks: List<Look> = []
 pub var time = SkyTime {}
+
+// How each panel looks just now, which lags a moment behind its mark.
+pub var looks: List<Look> = []
 
 pub fn camera_for(lens: Lens, width: F64, height: F64) -> Camera {
   Camera(lens, @turn, width, height, zoom: if lens == :globe { @time.zoom() } else { 1.0 })

@@ -2,9 +2,9 @@
 import browser
 import vectors { Vec2 }
 import extra/gestures
-import ../paint/strokes { fresh_pen }
 import ../paint/bands { Focus, paint_bands }
 import ../paint/shell { Look, paint_shell }
+import ../paint/strokes { fresh_pen }
 import ../progress { Choice }
 import ../space/camera { Camera, Lens }
 import ../state/motion { camera_for }
@@ -21,6 +21,8 @@ live focus = Focus {
   hinted: play.hint?.panel(),
   faulty: play.strays,
 }
+
+live can_mark = play.hovered is some(panel) and not play.game.is_given(panel) and not play.is_solved
 
 // The shell is still for most of a game, so it's only painted when something has changed.
 fn keep_painted(canvas: HTMLCanvasElement, lens: Lens) {
@@ -77,9 +79,7 @@ pub view Board(lens: Lens, label: Str) {
 
   <canvas
     class="board {lens.name}"
-    class.can-mark={
-      play.hovered is some(panel) and not play.game.is_given(panel) and not play.is_solved
-    }
+    class.can-mark={@can_mark}
     role="img"
     aria-label={label}
     on.mount={await keep_painted(element, lens)}

@@ -90,6 +90,16 @@ footer p { margin: 0.5rem 0 0; line-height: 1.4 }
 
   .legend { padding: 0 0.75rem 0.25rem }
   footer { display: none }
-  .planets { grid-auto-flow: column; grid-auto-columns: 15.5rem; overflow-x: auto; padding: 0 0.5rem 0.4rem; scroll-padding-inline: 2rem }
-  .clue { grid-template-columns: auto 1fr auto auto; padding-block: 0.35rem; border-color: var(--line) }
+  .planets {
+    grid-auto-flow: column;
+    grid-auto-columns: 15.5rem;
+    overflow-x: auto;
+    padding: 0 0.5rem 0.4rem;
+    scroll-padding-inline: 2rem;
+  }
+  .clue {
+    grid-template-columns: auto 1fr auto auto;
+    padding-block: 0.35rem;
+    border-color: var(--line);
+  }
 }

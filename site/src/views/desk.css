@@ -1,7 +1,14 @@
 .desk { display: grid; gap: 0.25rem; padding: 0 1rem 0.75rem }
 
 /* It keeps its height, so that the globe doesn't jump as the advice changes. */
-.advice { display: grid; place-content: end center; gap: 0.3rem; padding-bottom: 0.4rem; height: 3.6rem; text-align: center }
+.advice {
+  display: grid;
+  place-content: end center;
+  gap: 0.3rem;
+  padding-bottom: 0.4rem;
+  height: 3.6rem;
+  text-align: center;
+}
 .advice p { margin: 0; color: var(--faint-ink); line-height: 1.3; text-wrap: balance }
 .advice .alarm { color: var(--alarm) }
 .advice .hint { color: var(--ink) }

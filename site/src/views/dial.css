@@ -1,4 +1,11 @@
-.dial { width: 100%; height: 100%; min-height: 0; overflow: visible; user-select: none; touch-action: manipulation }
+.dial {
+  width: 100%;
+  height: 100%;
+  min-height: 0;
+  overflow: visible;
+  user-select: none;
+  touch-action: manipulation;
+}
 
 text { fill: var(--faint-ink); font-size: 10.5px; text-anchor: middle }
 tspan { fill: var(--ink); font-size: 13px; font-weight: 700 }
@@ -8,7 +15,13 @@ tspan { fill: var(--ink); font-size: 13px; font-weight: 700 }
 
 .wedge { cursor: pointer; outline: none }
 .wedge[aria-disabled="true"] { cursor: default; opacity: 1 }
-.wedge path { fill: var(--panel); stroke: #434f7c; stroke-width: 0.8; stroke-linejoin: round; transition: fill 0.14s }
+.wedge path {
+  fill: var(--panel);
+  stroke: #434f7c;
+  stroke-width: 0.8;
+  stroke-linejoin: round;
+  transition: fill 0.14s;
+}
 .wedge.hovered path, .wedge:focus-visible path { stroke: white; stroke-width: 1.8 }
 .wedge.hinted path { stroke: white; stroke-width: 3 }
 

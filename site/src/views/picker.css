@@ -15,7 +15,12 @@
 .star-giant { --dot: 0.85rem }
 
 .stepper { display: flex; align-items: center }
-.stepper span { min-width: 4rem; text-align: center; white-space: nowrap; font-variant-numeric: tabular-nums }
+.stepper span {
+  min-width: 4rem;
+  text-align: center;
+  white-space: nowrap;
+  font-variant-numeric: tabular-nums;
+}
 
 @media (width < 48rem) {
   .segmented { order: 1; width: 100% }
