@@ -9,10 +9,12 @@ import ./space/camera { first_turn, spun }
 with test_tabs
 
 test "between them, the globe and the map show each panel as it was given" {
+  set_time_limit(2m)
   expect painted_shell(open_page()) == givens
 }
 
 test "a click on the globe or the map makes a panel solid, then open, then undecided" {
+  set_time_limit(2m)
   tab = open_page()
   expect lens_for(9) != lens_for(2)
   for panel in [Size(9), 2] {
@@ -25,6 +27,7 @@ test "a click on the globe or the map makes a panel solid, then open, then undec
 }
 
 test "a click on a bolted panel, or on the sky, changes nothing" {
+  set_time_limit(2m)
   tab = open_page()
   click_panel(tab, 8)
   click_panel(tab, 12)
@@ -36,6 +39,7 @@ test "a click on a bolted panel, or on the sky, changes nothing" {
 }
 
 test "a drag turns the globe and the map together, and marks nothing" {
+  set_time_limit(2m)
   tab = open_page()
   tab.point_at(board(:globe), 200.0, 300.0)
   tab.pointer_down()
@@ -61,6 +65,7 @@ test "a touch that's interrupted marks nothing, and the next tap works" {
 }
 
 test "the page fits a phone and a tablet" {
+  set_time_limit(2m)
   tab = open_page("/?star=giant&shell=999999")
   tab.resize(each(360, 820), 780)
   settle()

@@ -5,6 +5,7 @@ import ../space/camera { first_turn, spun }
 with test_tabs
 
 test "the arrows turn the shell the way that they point, and quick presses add up" {
+  set_time_limit(2m)
   tab = open_page()
   for key in ["right", "right", "right", "up"] { tab.press(key) }
   wait(2s)

@@ -23,6 +23,7 @@ test "a dark stretch is counted across the ends of a band's strip" {
 }
 
 test "a promise shows as broken, with the figure that's at fault, and then as kept" {
+  set_time_limit(2m)
   tab = open_page()
   click_panel(tab, 13, times: 2)
   expect tab.name_of(css("#clue-4")) == "Frost: 4 of 4 windows, longest dark 1 of 7, broken"

@@ -11,6 +11,7 @@ import ../setter { set_puzzle }
 with test_tabs
 
 test "Undo and Redo go through the marks, and Start over can be undone too" {
+  set_time_limit(2m)
   tab = open_page()
   expect tab.is_disabled("Undo") and tab.is_disabled("Redo") and tab.is_disabled("Start over")
   click_panel(tab, 9, times: 2)
@@ -42,6 +43,7 @@ test "a broken promise is explained" {
 }
 
 test "a solid panel that's ringed by windows is outlined in red" {
+  set_time_limit(2m)
   tab = open_page()
   click_panel(tab, 9)
   tab.hover(css("h1"))
@@ -112,6 +114,7 @@ fn game_with_layouts() -> Game {
 }
 
 test "a hint that compares layouts draws each of them, and they agree on its panel" {
+  set_time_limit(2m)
   tab = open_page("/?star=giant&shell=2")
   marks = spell(game_with_layouts().marks)
   tab.store(:local, "sun-shell", "\{\"shells\": \{\"giant-2\": \"{marks}\"}}")

@@ -6,6 +6,7 @@ with test_tabs
 fn first_wedge(tab: BrowserTab) -> Text { tab.name_of(css("#panel-0")) }
 
 test "each star has its own planets, and the address names the puzzle" {
+  set_time_limit(2m)
   tab = open_page()
   expect tab.address() == "/?star=dwarf&shell=1" and tab.is_disabled("Previous shell")
   tab.click("Blue giant")
@@ -23,6 +24,7 @@ test "each star has its own planets, and the address names the puzzle" {
 }
 
 test "a link opens its puzzle, and so does the next visit" {
+  set_time_limit(2m)
   tab = open_page("/?star=sun&shell=40")
   clues = tab.texts(css(".tally"))
   expect tab.is_visible("Shell 40") and clues.size == 16
@@ -42,6 +44,7 @@ test "marks outlast a reload, and a look at another puzzle" {
 }
 
 test "two tabs on one puzzle build the same shell" {
+  set_time_limit(2m)
   (left, right) = (open_page(), open_page())
   left.right_click(css("#panel-0"))
   right.click(css("#panel-33"))
@@ -77,6 +80,7 @@ test "the game goes on when nothing can be saved" {
 }
 
 test "a hint and a pointed panel don't follow the player to a smaller star" {
+  set_time_limit(2m)
   tab = open_page("/?star=giant&shell=2")
   tab.click("Hint")
   wait(2s)

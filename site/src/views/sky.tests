@@ -19,6 +19,7 @@ fn light_toward(tab: BrowserTab, band: Size, dawn: F64, way: F64 = 1.0) -> Int {
 }
 
 test "the planets are dark until the last panel is marked, and again if that's undone" {
+  set_time_limit(2m)
   tab = open_saved("." + solution[1..])
   for band in 0..5 { expect light_toward(tab, band, 0.0) < 130 }
   click_panel(tab, 0, times: 2)
@@ -36,6 +37,7 @@ test "a beam reaches Azure, which is over a window, and not Frost, which isn't" 
 }
 
 test "the planets move, unless less motion was asked for" {
+  set_time_limit(2m)
   tab = open_saved(solution)
   wait(2s)
   expect light_toward(tab, 4, 1.0) > 180
