@@ -26,6 +26,17 @@ pub data System { star: Star, sphere: Sphere, orbits: List<Orbit>, puzzle: Puzzl
 
 // The same star and number always give the same puzzle.
 pub fn set_puzzle(star: Star, number: Int) -> System {
+  // These are the limits that README.md gives, so they aren't read from the table.
+  claim result.puzzle.most_layouts == match star {
+    :dwarf => 0
+    :sun => 3
+    :giant => 5
+  }
+
+  claim result.star == star and result.puzzle.plan.joins == result.sphere.joins
+  claim result.orbits.size == result.puzzle.plan.bands.size
+  claim every at, band in result.puzzle.plan.bands { band.panels == result.orbits[at].panels }
+
   var rng = random.stream(number, Int(star))
   sphere = Sphere(star.steps)
   hidden = random_shell(sphere.joins, edit rng)

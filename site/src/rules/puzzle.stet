@@ -24,6 +24,10 @@ pub type Puzzle {
   }
 
 pub fn Puzzle.of(take plan: Plan, take givens: List<Mark>, most_layouts: Size) -> Puzzle? {
+  claim if result is some(puzzle) {
+    puzzle.plan == plan and puzzle.givens == givens and puzzle.most_layouts == most_layouts
+  }
+
   if givens.size != plan.panel_count() { return none }
   is_covered = every panel in 0..givens.size { givens[panel] != :undecided or plan.covers(panel) }
   if not is_covered { return none }
