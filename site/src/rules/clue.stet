@@ -8,16 +8,47 @@ pub spec fn cannot_give(ring: [Mark], clue: Daylight) -> Bool {
   every finished: List<Mark> { not (completes(finished, ring) and gives(finished, clue)) }
 }
 
+// None of the `length` panels from `start` onward is a window. They may run on past the end.
+pub spec fn is_clear_stretch(ring: [Mark], start: Int, length: Int) -> Bool {
+  length <= ring.size and every i in 0..ring.size {
+    if start <= i < start + length or i + ring.size < start + length { ring[i] != :open }
+  }
+}
+
+// This is what each breach means, and so what it is to break a clue plainly.
+pub spec fn has_breach(ring: [Mark], clue: Daylight, breach: Breach) -> Bool {
+  match breach {
+    :too_many_windows => ring.count(mark => mark == :open) > clue.windows
+    :too_few_windows => ring.count(mark => mark != :solid) < clue.windows
+    :dark_too_long => any start in 0..=ring.size {
+      is_dark_stretch(ring, start, clue.longest_dark + 1)
+    }
+    :no_room_for_dark => every start in 0..=ring.size {
+      not is_clear_stretch(ring, start, clue.longest_dark)
+    }
+  }
+}
+
+pub spec fn is_plainly_broken(ring: [Mark], clue: Daylight) -> Bool {
+  any breach: Breach { has_breach(ring, clue, breach) }
+}
+
 // Looks for a plain reason why no way of finishing the ring can meet the clue. It compares the clue
 // with the darkest and the brightest that the ring could still be.
 pub fn find_breach(ring: [Mark], clue: Daylight) -> Breach? {
+  claim if result is some(breach) { has_breach(ring, clue, breach) }
+  claim if result is none { not is_plainly_broken(ring, clue) }
   claim if result is not none { cannot_give(ring, clue) }
   claim if not ring.has(:undecided) { (result is none) == gives(ring, clue) }
 
   if ring.count(mark => mark == :open) > clue.windows { return :too_many_windows }
   if ring.count(mark => mark != :solid) < clue.windows { return :too_few_windows }
   if longest_stretch(ring).length > clue.longest_dark { return :dark_too_long }
-  if longest_stretch(filled(ring, :solid)).length < clue.longest_dark { return :no_room_for_dark }
+  room = longest_stretch(filled(ring, :solid))
+  if room.length < clue.longest_dark { return :no_room_for_dark }
+  prove is_clear_stretch(ring, room.start, clue.longest_dark)
+  prove not has_breach(ring, clue, :dark_too_long)
+  prove not has_breach(ring, clue, :no_room_for_dark)
   none
 }
 

@@ -28,6 +28,9 @@ pub data Stretch { start: Size, length: Size }
 pub fn longest_stretch(ring: [Mark]) -> Stretch {
   claim result.start <= ring.size and is_dark_stretch(ring, result.start, result.length)
   claim every start in 0..=ring.size { not is_dark_stretch(ring, start, result.length + 1) }
+  claim every start in 0..=ring.size {
+    every length in result.length + 1..=ring.size { not is_dark_stretch(ring, start, length) }
+  }
 
   var longest = Stretch { start: 0, length: 0 }
   for start in 0..ring.size {

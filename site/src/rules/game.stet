@@ -1,6 +1,6 @@
 // A puzzle that's being played.
 import extra/undo
-import ./clue { Breach, cannot_give, find_breach }
+import ./clue { Breach, cannot_give, find_breach, has_breach, is_plainly_broken }
 import ./daylight { gives }
 import ./marks { Mark, keeps, with_mark }
 import ./plan { Band }
@@ -91,7 +91,10 @@ pub fn promise(band: Band, marks: [Mark]) -> Promise {
   spec ring = band.under(marks)
   claim (result is :kept) == (not ring.has(:undecided) and gives(ring, band.clue))
   claim if result is :broken(_) { cannot_give(ring, band.clue) }
-  claim if result is :pending { ring.has(:undecided) }
+  claim if result is :broken(breach) { has_breach(ring, band.clue, breach) }
+  claim if result is :pending {
+    ring.has(:undecided) and not is_plainly_broken(ring, band.clue)
+  }
 
   passed = band.ring(marks)
   if find_breach(passed, band.clue) is some(breach) { return :broken(breach) }
