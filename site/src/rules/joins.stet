@@ -42,9 +42,37 @@ pub spec fn Joins.is_one_piece(self, shell: [Mark]) -> Bool {
   }
 }
 
+// `side` sorts the panels into two groups, and there's a window wherever the groups meet.
+pub spec fn Joins.is_gap(self, marks: [Mark], side: [Bool]) -> Bool {
+  side.size == @neighbors.size
+    and marks.size == @neighbors.size
+    and every panel in 0..@neighbors.size {
+      every other in @neighbors[panel] {
+        if marks[panel] != :open and marks[other] != :open { side[panel] == side[other] }
+      }
+    }
+}
+
+// Windows lie across every way from one panel to the other.
+pub spec fn Joins.are_parted(self, marks: [Mark], a: Int, b: Int) -> Bool {
+  0 <= a < marks.size
+    and 0 <= b < marks.size
+    and any side: List<Bool> { @is_gap(marks, side) and side[a] != side[b] }
+}
+
+// This is what "cut in two" means, whether or not the shell is finished.
+pub spec fn Joins.is_cut(self, marks: [Mark]) -> Bool {
+  any a in 0..marks.size {
+    any b in 0..marks.size {
+      marks[a] == :solid and marks[b] == :solid and @are_parted(marks, a, b)
+    }
+  }
+}
+
 // Whether the windows have already parted two solid panels, however the rest is decided.
 pub fn Joins.is_split(self, marks: [Mark]) -> Bool {
   require marks.size == @neighbors.size
+  claim result == @is_cut(marks)
   claim if result {
     every shell: List<Mark> { not (completes(shell, marks) and @is_one_piece(shell)) }
   }
@@ -59,6 +87,7 @@ pub fn Joins.is_split(self, marks: [Mark]) -> Bool {
         if completes(shell, marks) { @is_clean_cut(shell, reached) }
       }
 
+      prove @is_gap(marks, reached) and @are_parted(marks, start, panel)
       return true
     }
   }
@@ -75,6 +104,8 @@ pub fn Joins.reach(self, marks: [Mark], start: Size) -> List<Bool> {
   }
 
   claim @is_attached(marks, result, start)
+  claim @is_gap(marks, result)
+  claim every panel in 0..marks.size { result[panel] == not @are_parted(marks, start, panel) }
 
   var reached = List.filled(marks.size, false), waiting: List<Size> = [start]
   reached[start] = true
@@ -108,13 +139,13 @@ spec fn Joins.has_spread(self, marks: [Mark], reached: [Bool], panel: Int) -> Bo
   every other in @neighbors[panel] { marks[other] == :open or reached[other] }
 }
 
-// No window has been reached, and no clean cut of a finished shell parts `start` from what has.
+// No window has been reached, and no gap parts `start` from what has.
 spec fn Joins.is_attached(self, marks: [Mark], reached: [Bool], start: Int) -> Bool {
   (every panel in 0..marks.size {
     if reached[panel] { marks[panel] != :open }
   })
     and every side: List<Bool> {
-      if not marks.has(:undecided) and @is_clean_cut(marks, side) {
+      if @is_gap(marks, side) {
         every panel in 0..marks.size {
           if reached[panel] { side[panel] == side[start] }
         }
