@@ -153,17 +153,79 @@ spec fn Joins.is_attached(self, marks: [Mark], reached: [Bool], start: Int) -> B
     }
 }
 
+// How many solid panels the windows haven't parted from this one.
+pub spec fn Joins.piece_size(self, marks: [Mark], panel: Int) -> Int {
+  range_list(0, marks.size)
+    .filter(at => marks.get(at) == :solid)
+    .count(other => not @are_parted(marks, panel, other))
+}
+
+pub spec fn Joins.is_in_largest_piece(self, marks: [Mark], panel: Int) -> Bool {
+  marks.get(panel) == :solid and every other in 0..marks.size {
+    if marks[other] == :solid { @piece_size(marks, other) <= @piece_size(marks, panel) }
+  }
+}
+
 // The solid panels that are cut off from the part of the shell that has the most of them.
 pub fn Joins.strays(self, marks: [Mark]) -> List<Size> {
-  var unseen = positions(marks, :solid)
-  var pieces = List<List<Size>>()
+  require marks.size == @neighbors.size
+  claim result.is_empty() == not @is_cut(marks)
+  claim every panel in result { panel < marks.size and marks[panel] == :solid }
+  claim if marks.has(:solid) {
+    any anchor in 0..marks.size {
+      @is_in_largest_piece(marks, anchor) and every panel in 0..marks.size {
+        result.has(panel) == (marks[panel] == :solid and @are_parted(marks, anchor, panel))
+      }
+    }
+  }
+
+  found = @find_largest_piece(marks) else return []
+  reached = @reach(marks, found)
+  positions(marks, :solid).filter(panel => not reached[panel])
+}
+
+// Gives one of the largest piece's solid panels. If pieces are tied, the last of them wins.
+fn Joins.find_largest_piece(self, marks: [Mark]) -> Size? {
+  proved require marks.size == @neighbors.size
+  claim if result is some(panel) {
+    @is_in_largest_piece(marks, panel)
+  } else {
+    not marks.has(:solid)
+  }
+
+  solid = positions(marks, :solid)
+  var unseen = copy solid, largest: Size? = none, most = 0
   while unseen.first() is some(start) {
+    invariant every panel in unseen { panel < marks.size and marks[panel] == :solid }
+    invariant if largest is some(panel) {
+      marks.get(panel) == :solid and most == @piece_size(marks, panel)
+    } else {
+      most == 0 and unseen == solid
+    }
+
+    invariant every panel in solid { unseen.has(panel) or @piece_size(marks, panel) <= most }
+
     reached = @reach(marks, start)
-    pieces.push(unseen.filter(panel => reached[panel]))
+    size = solid.count(panel => reached[panel])
+    prove size == @piece_size(marks, start)
+    prove every panel in solid {
+      if reached[panel] { @piece_size(marks, panel) == size }
+    } by {
+      same_piece(self, marks, start, panel)
+    }
+
+    if size >= most { (largest, most) = (start, size) }
     unseen.retain(panel => not reached[panel])
   }
 
-  pieces.sort_by(piece => piece.size)
-  _ = pieces.pop()
-  pieces.flat_map(piece => piece)
+  largest
+}
+
+proof fn same_piece(joins: Joins, marks: [Mark], a: Size, b: Size) {
+  require a < marks.size and b < marks.size and not joins.are_parted(marks, a, b)
+  claim joins.piece_size(marks, a) == joins.piece_size(marks, b)
+
+  prove every other in 0..marks.size {
+    joins.are_parted(marks, a, other) == joins.are_parted(marks, b, other)
+  }
 }

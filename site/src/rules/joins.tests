@@ -23,6 +23,10 @@ test "the strays are all but the largest piece" {
   expect circle(10).strays(parse("#o#.##o##o")) == [0, 7, 8]
 }
 
+test "of pieces that are tied, only one counts as the shell" {
+  expect circle(6).strays(parse("##o##o")) == [0, 1]
+}
+
 test "there are strays just when the shell is split" (marks: [Mark; 9]) {
   expect circle(9).strays(marks).is_empty() != circle(9).is_split(marks)
 }

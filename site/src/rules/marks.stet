@@ -30,6 +30,11 @@ pub fn with_mark(marks: [Mark], at: Size, mark: Mark) -> List<Mark> {
 // The positions that have this mark, in order.
 pub fn positions(marks: [Mark], wanted: Mark) -> List<Size> {
   claim every at in result { at < marks.size and marks[at] == wanted }
+  claim every at in 0..marks.size {
+    if marks[at] == wanted { result.has(at) }
+  }
+
+  claim result == range_list(0, marks.size).filter(at => marks.get(at) == wanted)
 
   var found = List<Size>()
   for at, mark in marks {
