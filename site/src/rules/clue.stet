@@ -52,12 +52,29 @@ pub fn find_breach(ring: [Mark], clue: Daylight) -> Breach? {
   none
 }
 
+// No more than `most` ways of finishing the ring meet the clue.
+pub spec fn has_few_layouts(ring: [Mark], clue: Daylight, most: Int) -> Bool {
+  any ways: List<List<Mark>> { ways.size <= most and lists_layouts(ways, ring, clue) }
+}
+
+pub spec fn lists_layouts(ways: [List<Mark>], ring: [Mark], clue: Daylight) -> Bool {
+  every finished: List<Mark> {
+    if completes(finished, ring) and gives(finished, clue) { ways.has(finished) }
+  }
+}
+
+// The clue can be met, and only with this mark at this position.
+pub spec fn layouts_agree(ring: [Mark], clue: Daylight, at: Int, mark: Mark) -> Bool {
+  not cannot_give(ring, clue) and every finished: List<Mark> {
+    if completes(finished, ring) and gives(finished, clue) { finished.get(at) == mark }
+  }
+}
+
 // Every way to finish the ring that meets the clue.
 pub fn layouts(ring: [Mark], clue: Daylight) -> List<List<Mark>> {
   claim every layout in result { completes(layout, ring) and gives(layout, clue) }
-  claim every finished: List<Mark> {
-    if completes(finished, ring) and gives(finished, clue) { result.has(finished) }
-  }
+  claim lists_layouts(result, ring, clue)
+  claim result.all_distinct(layout => layout)
 
   if find_breach(ring, clue) is not none { return [] }
   at = ring.find(:undecided) else return [ring.list()]

@@ -1,5 +1,5 @@
 // Solves a puzzle as a person would, by steps that each have a reason. It never guesses.
-import ./clue { Breach, find_breach, layouts }
+import ./clue { Breach, find_breach, has_breach, has_few_layouts, layouts, layouts_agree }
 import ./marks { Mark, completes, keeps, positions, with_mark }
 import ./plan { Band, Plan }
 
@@ -26,6 +26,39 @@ pub spec fn is_forced(plan: Plan, marks: [Mark], step: Step) -> Bool {
     }
 }
 
+// The step decides a new panel, and the reason that it gives is true. This is what it means to take
+// a step without guessing.
+pub spec fn is_reasoned(plan: Plan, marks: [Mark], most_layouts: Int, step: Step) -> Bool {
+  marks.size == plan.panel_count()
+    and step.panel < marks.size
+    and marks[step.panel] == :undecided
+    and step.mark != :undecided
+    and match step.reason {
+      :breach(band, breach) =>
+        band < plan.bands.size and avoids_breach(plan.bands[band], marks, step, breach)
+      :split => plan.joins.is_cut(marks.with_item_at(step.panel, step.mark.opposite()))
+      :layouts(band) =>
+        band < plan.bands.size and follows_layouts(plan.bands[band], marks, step, most_layouts)
+    }
+}
+
+pub spec fn avoids_breach(band: Band, marks: [Mark], step: Step, breach: Breach) -> Bool {
+  any at in 0..band.panels.size {
+    band.panels[at] == step.panel
+      and has_breach(band.under(marks).with_item_at(at, step.mark.opposite()), band.clue, breach)
+  }
+}
+
+// The 8 is README.md's, so it isn't taken from the code's constant.
+pub spec fn follows_layouts(band: Band, marks: [Mark], step: Step, most_layouts: Int) -> Bool {
+  ring = band.under(marks)
+  ring.count(mark => mark == :undecided) <= 8
+    and has_few_layouts(ring, band.clue, most_layouts)
+    and any at in 0..band.panels.size {
+      band.panels[at] == step.panel and layouts_agree(ring, band.clue, at, step.mark)
+    }
+}
+
 // Takes steps until there are none left. The solver compares at most `most_layouts` of one band.
 pub fn deduce(plan: Plan, givens: [Mark], most_layouts: Size) -> List<Mark> {
   require givens.size == plan.panel_count()
@@ -46,6 +79,7 @@ pub fn deduce(plan: Plan, givens: [Mark], most_layouts: Size) -> List<Mark> {
 pub fn next_steps(plan: Plan, marks: [Mark], most_layouts: Size) -> List<Step> {
   require marks.size == plan.panel_count()
   claim every step in result { is_forced(plan, marks, step) }
+  claim every step in result { is_reasoned(plan, marks, most_layouts, step) }
 
   var steps = List<Step>()
   for band in 0..plan.bands.size { steps.append(breach_steps(plan, marks, band)) }
@@ -60,6 +94,7 @@ pub fn next_steps(plan: Plan, marks: [Mark], most_layouts: Size) -> List<Step> {
 fn breach_steps(plan: Plan, marks: [Mark], index: Size) -> List<Step> {
   proved require marks.size == plan.panel_count() and index < plan.bands.size
   claim every step in result { is_forced(plan, marks, step) }
+  claim every step in result { is_reasoned(plan, marks, 0, step) }
 
   band = plan.bands[index]
   ring = band.ring(marks)
@@ -81,6 +116,7 @@ fn breach_steps(plan: Plan, marks: [Mark], index: Size) -> List<Step> {
 fn split_steps(plan: Plan, marks: [Mark]) -> List<Step> {
   proved require marks.size == plan.panel_count()
   claim every step in result { is_forced(plan, marks, step) }
+  claim every step in result { is_reasoned(plan, marks, 0, step) }
 
   var steps = List<Step>()
   for panel in positions(marks, :undecided) {
@@ -97,6 +133,7 @@ fn split_steps(plan: Plan, marks: [Mark]) -> List<Step> {
 fn layout_steps(plan: Plan, marks: [Mark], index: Size, most_layouts: Size) -> List<Step> {
   proved require marks.size == plan.panel_count() and index < plan.bands.size
   claim every step in result { is_forced(plan, marks, step) }
+  claim every step in result { is_reasoned(plan, marks, most_layouts, step) }
 
   band = plan.bands[index]
   ring = band.ring(marks)

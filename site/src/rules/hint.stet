@@ -1,5 +1,5 @@
 // The next thing that a player who's stuck could work out.
-import ./deduce { Reason, Step, next_steps }
+import ./deduce { Reason, Step, is_reasoned, next_steps }
 import ./game { Game }
 import ./marks { keeps }
 
@@ -15,6 +15,10 @@ pub fn hint_for(game: Game) -> Hint? {
 
   claim if result is some(:step(step)) {
     game.marks[step.panel] == :undecided and step.mark == solution[step.panel]
+  }
+
+  claim if result is some(:step(step)) {
+    is_reasoned(game.puzzle.plan, game.marks, game.puzzle.most_layouts, step)
   }
 
   for panel, mark in game.marks {

@@ -35,6 +35,7 @@ pub fn positions(marks: [Mark], wanted: Mark) -> List<Size> {
   }
 
   claim result == range_list(0, marks.size).filter(at => marks.get(at) == wanted)
+  claim result.size == marks.count(mark => mark == wanted)
 
   var found = List<Size>()
   for at, mark in marks {
