@@ -80,3 +80,16 @@ pub fn layouts(ring: [Mark], clue: Daylight) -> List<List<Mark>> {
   at = ring.find(:undecided) else return [ring.list()]
   layouts(with_mark(ring, at, :solid), clue) + layouts(with_mark(ring, at, :open), clue)
 }
+
+// A list of layouts that has none twice is no longer than any list that has them all.
+pub proof fn is_shortest_list(found: [List<Mark>], ring: [Mark], clue: Daylight, most: Size) {
+  require every layout in found { completes(layout, ring) and gives(layout, clue) }
+  require found.all_distinct(layout => layout)
+  claim if has_few_layouts(ring, clue, most) { found.size <= most }
+
+  prove every ways: List<List<Mark>> {
+    if lists_layouts(ways, ring, clue) { found.size <= ways.size }
+  } by {
+    pigeonhole(found, layout => layout, ways)
+  }
+}

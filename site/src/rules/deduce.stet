@@ -1,5 +1,9 @@
 // Solves a puzzle as a person would, by steps that each have a reason. It never guesses.
-import ./clue { Breach, find_breach, has_breach, has_few_layouts, layouts, layouts_agree }
+import ./clue {
+  Breach, cannot_give, find_breach, has_breach, has_few_layouts, is_plainly_broken,
+  is_shortest_list, layouts, layouts_agree,
+}
+import ./daylight { gives }
 import ./marks { Mark, completes, keeps, positions, with_mark }
 import ./plan { Band, Plan }
 
@@ -12,6 +16,8 @@ pub type Reason =
   | layouts(band: Size)
 
 pub data Step { panel: Size, mark: Mark, reason: Reason }
+
+const decisions = [Mark.solid, Mark.open]
 
 // Nobody is asked to list a band's layouts while it has more undecided panels than this.
 const most_undecided_to_list = 8
@@ -59,6 +65,11 @@ pub spec fn follows_layouts(band: Band, marks: [Mark], step: Step, most_layouts:
     }
 }
 
+// No panel can be decided without guessing.
+pub spec fn is_stuck(plan: Plan, marks: [Mark], most_layouts: Int) -> Bool {
+  every step: Step { not is_reasoned(plan, marks, most_layouts, step) }
+}
+
 // Takes steps until there are none left. The solver compares at most `most_layouts` of one band.
 pub fn deduce(plan: Plan, givens: [Mark], most_layouts: Size) -> List<Mark> {
   require givens.size == plan.panel_count()
@@ -80,12 +91,39 @@ pub fn next_steps(plan: Plan, marks: [Mark], most_layouts: Size) -> List<Step> {
   require marks.size == plan.panel_count()
   claim every step in result { is_forced(plan, marks, step) }
   claim every step in result { is_reasoned(plan, marks, most_layouts, step) }
+  claim result.is_empty() == is_stuck(plan, marks, most_layouts)
 
   var steps = List<Step>()
-  for band in 0..plan.bands.size { steps.append(breach_steps(plan, marks, band)) }
+  for band in 0..plan.bands.size {
+    invariant every step: Step {
+      if step.reason is :breach(of, _) and of < band and is_reasoned(plan, marks, 0, step) {
+        not steps.is_empty()
+      }
+    }
+
+    steps.append(breach_steps(plan, marks, band))
+  }
+
   if steps.is_empty() { steps = split_steps(plan, marks) }
   if steps.is_empty() {
-    for band in 0..plan.bands.size { steps.append(layout_steps(plan, marks, band, most_layouts)) }
+    for band in 0..plan.bands.size {
+      invariant every step: Step {
+        if step.reason is :layouts(of)
+            and of < band
+            and is_reasoned(plan, marks, most_layouts, step) {
+          not steps.is_empty()
+        }
+      }
+
+      steps.append(layout_steps(plan, marks, band, most_layouts))
+    }
+  }
+
+  prove every step: Step {
+    if is_reasoned(plan, marks, most_layouts, step) { not steps.is_empty() }
+  } by {
+    prove step.reason is :layouts(_) or is_reasoned(plan, marks, 0, step)
+    cases step.reason
   }
 
   steps
@@ -95,13 +133,34 @@ fn breach_steps(plan: Plan, marks: [Mark], index: Size) -> List<Step> {
   proved require marks.size == plan.panel_count() and index < plan.bands.size
   claim every step in result { is_forced(plan, marks, step) }
   claim every step in result { is_reasoned(plan, marks, 0, step) }
+  claim every step: Step {
+    if step.reason is :breach(of, _) and of == index and is_reasoned(plan, marks, 0, step) {
+      not result.is_empty()
+    }
+  }
 
   band = plan.bands[index]
   ring = band.ring(marks)
   var steps = List<Step>()
-  for at in positions(ring, :undecided) {
-    for wrong in [Mark.solid, Mark.open] {
+  undecided = positions(ring, :undecided)
+  for done, at in undecided {
+    invariant if steps.is_empty() {
+      every earlier in undecided[..done] {
+        not is_plainly_broken(ring.with_item_at(earlier, :solid), band.clue)
+          and not is_plainly_broken(ring.with_item_at(earlier, :open), band.clue)
+      }
+    }
+
+    spec had_none = steps.is_empty()
+    for tried, wrong in decisions {
+      invariant if steps.is_empty() {
+        had_none and every i in 0..tried {
+          not is_plainly_broken(ring.with_item_at(at, decisions[i]), band.clue)
+        }
+      }
+
       breach = find_breach(with_mark(ring, at, wrong), band.clue) else continue
+      proof no_solution_has(plan, marks, index, at, wrong)
       steps.push(Step {
         panel: band.panels[at],
         mark: wrong.opposite(),
@@ -113,14 +172,49 @@ fn breach_steps(plan: Plan, marks: [Mark], index: Size) -> List<Step> {
   steps
 }
 
+proof fn no_solution_has(plan: Plan, marks: [Mark], index: Size, at: Size, wrong: Mark) {
+  require marks.size == plan.panel_count() and index < plan.bands.size
+
+  spec band = plan.bands[index]
+
+  require at < band.panels.size
+    and cannot_give(band.under(marks).with_item_at(at, wrong), band.clue)
+
+  claim every shell: List<Mark> {
+    if plan.is_solution(shell) and keeps(shell, marks) { shell[band.panels[at]] != wrong }
+  } by {
+    prove gives(band.under(shell), band.clue)
+    prove completes(band.under(shell), band.under(marks))
+    prove not completes(band.under(shell), band.under(marks).with_item_at(at, wrong))
+  }
+}
+
 fn split_steps(plan: Plan, marks: [Mark]) -> List<Step> {
   proved require marks.size == plan.panel_count()
   claim every step in result { is_forced(plan, marks, step) }
   claim every step in result { is_reasoned(plan, marks, 0, step) }
+  claim every step: Step {
+    if step.reason == :split and is_reasoned(plan, marks, 0, step) { not result.is_empty() }
+  }
 
   var steps = List<Step>()
-  for panel in positions(marks, :undecided) {
-    for wrong in [Mark.solid, Mark.open] {
+  undecided = positions(marks, :undecided)
+  for done, panel in undecided {
+    invariant if steps.is_empty() {
+      every earlier in undecided[..done] {
+        not plan.joins.is_cut(marks.with_item_at(earlier, :solid))
+          and not plan.joins.is_cut(marks.with_item_at(earlier, :open))
+      }
+    }
+
+    spec had_none = steps.is_empty()
+    for tried, wrong in decisions {
+      invariant if steps.is_empty() {
+        had_none and every i in 0..tried {
+          not plan.joins.is_cut(marks.with_item_at(panel, decisions[i]))
+        }
+      }
+
       if plan.joins.is_split(with_mark(marks, panel, wrong)) {
         steps.push(Step { panel, mark: wrong.opposite(), reason: :split })
       }
@@ -134,17 +228,35 @@ fn layout_steps(plan: Plan, marks: [Mark], index: Size, most_layouts: Size) -> L
   proved require marks.size == plan.panel_count() and index < plan.bands.size
   claim every step in result { is_forced(plan, marks, step) }
   claim every step in result { is_reasoned(plan, marks, most_layouts, step) }
+  claim every step: Step {
+    if step.reason == :layouts(index) and is_reasoned(plan, marks, most_layouts, step) {
+      not result.is_empty()
+    }
+  }
 
   band = plan.bands[index]
   ring = band.ring(marks)
   undecided = positions(ring, :undecided)
   if undecided.size > most_undecided_to_list { return [] }
   ways = layouts(ring, band.clue)
+  proof is_shortest_list(ways, ring, band.clue, most_layouts)
   if not (1 <= ways.size <= most_layouts) { return [] }
 
   var steps = List<Step>()
-  for at in undecided {
+  for done, at in undecided {
+    invariant every earlier in undecided[..done] {
+      every agreed: Mark {
+        if layouts_agree(ring, band.clue, earlier, agreed) { not steps.is_empty() }
+      }
+    }
+
     mark = ways[0][at]
+    prove every agreed: Mark {
+      if layouts_agree(ring, band.clue, at, agreed) {
+        every way in ways { way[at] == agreed }
+      }
+    }
+
     if ways.all(way => way[at] == mark) {
       steps.push(Step { panel: band.panels[at], mark, reason: :layouts(index) })
     }
