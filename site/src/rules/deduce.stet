@@ -3,9 +3,12 @@ import ./clue {
   Breach, cannot_give, find_breach, has_breach, has_few_layouts, is_plainly_broken,
   is_shortest_list, layouts, layouts_agree,
 }
-import ./daylight { gives }
+import ./daylight { Daylight, gives }
+import ./joins { Joins }
 import ./marks { Mark, completes, keeps, positions, with_mark }
 import ./plan { Band, Plan }
+
+part proofs/deduce
 
 pub type Reason =
   // The other mark would plainly break this band's clue.
@@ -70,6 +73,21 @@ pub spec fn is_stuck(plan: Plan, marks: [Mark], most_layouts: Int) -> Bool {
   every step: Step { not is_reasoned(plan, marks, most_layouts, step) }
 }
 
+// A player who starts from `givens` and makes no mistake can't get stuck without all of `goal`,
+// whichever panels they find first.
+pub spec fn is_within_reach(plan: Plan, givens: [Mark], most_layouts: Int, goal: [Mark]) -> Bool {
+  every shell: List<Mark> {
+    every marks: List<Mark> {
+      if plan.is_solution(shell)
+          and keeps(shell, marks)
+          and keeps(marks, givens)
+          and is_stuck(plan, marks, most_layouts) {
+        keeps(marks, goal)
+      }
+    }
+  }
+}
+
 // Takes steps until there are none left. The solver compares at most `most_layouts` of one band.
 pub fn deduce(plan: Plan, givens: [Mark], most_layouts: Size) -> List<Mark> {
   require givens.size == plan.panel_count()
@@ -78,11 +96,22 @@ pub fn deduce(plan: Plan, givens: [Mark], most_layouts: Size) -> List<Mark> {
     if plan.is_solution(shell) and keeps(shell, givens) { keeps(shell, result) }
   }
 
+  claim is_stuck(plan, result, most_layouts)
+  claim is_within_reach(plan, givens, most_layouts, result)
+
   var marks = givens.list()
   loop {
+    invariant is_within_reach(plan, givens, most_layouts, marks)
+
     steps = next_steps(plan, marks, most_layouts)
     if steps.is_empty() { return marks }
-    for step in steps { marks[step.panel] = step.mark }
+    spec before = marks
+    for step in steps {
+      invariant is_within_reach(plan, givens, most_layouts, marks)
+
+      proof step_is_within_reach(plan, givens, most_layouts, before, marks, step)
+      marks[step.panel] = step.mark
+    }
   }
 }
 
@@ -170,23 +199,6 @@ fn breach_steps(plan: Plan, marks: [Mark], index: Size) -> List<Step> {
   }
 
   steps
-}
-
-proof fn no_solution_has(plan: Plan, marks: [Mark], index: Size, at: Size, wrong: Mark) {
-  require marks.size == plan.panel_count() and index < plan.bands.size
-
-  spec band = plan.bands[index]
-
-  require at < band.panels.size
-    and cannot_give(band.under(marks).with_item_at(at, wrong), band.clue)
-
-  claim every shell: List<Mark> {
-    if plan.is_solution(shell) and keeps(shell, marks) { shell[band.panels[at]] != wrong }
-  } by {
-    prove gives(band.under(shell), band.clue)
-    prove completes(band.under(shell), band.under(marks))
-    prove not completes(band.under(shell), band.under(marks).with_item_at(at, wrong))
-  }
 }
 
 fn split_steps(plan: Plan, marks: [Mark]) -> List<Step> {

@@ -8,6 +8,7 @@ pub type Hint = mistake(panel: Size) | step(Step)
 // Nothing sound follows from a wrong mark, so a mistake is pointed out before any step.
 pub fn hint_for(game: Game) -> Hint? {
   spec solution = game.puzzle.solution
+  claim (result is none) == (game.marks == solution)
   claim (result is some(:mistake(_))) == not keeps(solution, game.marks)
   claim if result is some(:mistake(panel)) {
     game.marks[panel] != :undecided and game.marks[panel] != solution[panel]

@@ -1,5 +1,5 @@
 // A puzzle that's fit to be played. The setter may propose anything, and this file decides.
-import ./deduce { deduce }
+import ./deduce { deduce, is_stuck }
 import ./marks { Mark, keeps, positions }
 import ./plan { Plan }
 
@@ -18,6 +18,12 @@ pub type Puzzle {
   }
   // Forced steps alone lead to it.
   claim @solution == deduce(@plan, @givens, @most_layouts)
+  // It needs no guess: while a player's marks are right, some step that's left has a reason.
+  claim every marks: List<Mark> {
+    if keeps(marks, @givens) and keeps(@solution, marks) and marks != @solution {
+      not is_stuck(@plan, marks, @most_layouts)
+    }
+  }
   // Some planet passes over each panel that's left to the player.
   claim every panel in 0..@givens.size {
     if @givens[panel] == :undecided { @plan.covers(panel) }
