@@ -1,13 +1,18 @@
 // What the page tells the player about a shell that's under way.
 import ./planets { planet_of }
-import ./rules/clue { Breach, layouts }
-import ./rules/deduce { Step }
+import ./rules/clue { Breach, is_plainly_broken, is_shortest_list, layouts }
+import ./rules/deduce { Step, is_reasoned }
 import ./rules/game { Game, promise }
 import ./rules/hint { Hint }
 import ./rules/marks { Mark }
 
 // The first thing that's plainly wrong. If several bands are, `first_band` goes first.
 pub fn warning(game: Game, first_band: Size) -> Text? {
+  spec plan = game.puzzle.plan
+  claim (result is not none)
+    == (plan.joins.is_cut(game.marks)
+      or any band in plan.bands { is_plainly_broken(band.under(game.marks), band.clue) })
+
   if broken_promise(game, first_band) is some(text) { return text }
   for band in 0..game.puzzle.plan.bands.size {
     if broken_promise(game, band) is some(text) { return text }
@@ -73,7 +78,16 @@ fn explain_breach(game: Game, band: Size, breach: Breach) -> Text {
 
 // The layouts that a hint compares, if it's of that kind.
 pub fn ways_left(game: Game, hint: Hint) -> List<List<Mark>> {
+  claim if hint is :step(step)
+      and step.reason is :layouts(_)
+      and is_reasoned(game.puzzle.plan, game.marks, game.puzzle.most_layouts, step) {
+    1 <= result.size <= game.puzzle.most_layouts
+  }
+
   :step(Step { reason: :layouts(index), .. }) = hint else return []
   band = game.puzzle.plan.bands[index]
-  layouts(band.ring(game.marks), band.clue)
+  ring = band.ring(game.marks)
+  ways = layouts(ring, band.clue)
+  proof is_shortest_list(ways, ring, band.clue, game.puzzle.most_layouts)
+  ways
 }

@@ -90,11 +90,10 @@ pub type Promise = pending | kept | broken(Breach)
 pub fn promise(band: Band, marks: [Mark]) -> Promise {
   spec ring = band.under(marks)
   claim (result is :kept) == (not ring.has(:undecided) and gives(ring, band.clue))
+  claim (result is :broken(_)) == is_plainly_broken(ring, band.clue)
   claim if result is :broken(_) { cannot_give(ring, band.clue) }
   claim if result is :broken(breach) { has_breach(ring, band.clue, breach) }
-  claim if result is :pending {
-    ring.has(:undecided) and not is_plainly_broken(ring, band.clue)
-  }
+  claim if result is :pending { ring.has(:undecided) }
 
   passed = band.ring(marks)
   if find_breach(passed, band.clue) is some(breach) { return :broken(breach) }
