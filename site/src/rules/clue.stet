@@ -75,6 +75,7 @@ pub fn layouts(ring: [Mark], clue: Daylight) -> List<List<Mark>> {
   claim every layout in result { completes(layout, ring) and gives(layout, clue) }
   claim lists_layouts(result, ring, clue)
   claim result.all_distinct(layout => layout)
+  decreases ring.count(mark => mark == :undecided)
 
   if find_breach(ring, clue) is not none { return [] }
   at = ring.find(:undecided) else return [ring.list()]

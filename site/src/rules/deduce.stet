@@ -91,6 +91,7 @@ pub spec fn is_within_reach(plan: Plan, givens: [Mark], most_layouts: Int, goal:
 // Takes steps until there are none left. The solver compares at most `most_layouts` of one band.
 pub fn deduce(plan: Plan, givens: [Mark], most_layouts: Size) -> List<Mark> {
   require givens.size == plan.panel_count()
+  claim terminates
   claim keeps(result, givens)
   claim every shell: List<Mark> {
     if plan.is_solution(shell) and keeps(shell, givens) { keeps(shell, result) }
@@ -102,12 +103,18 @@ pub fn deduce(plan: Plan, givens: [Mark], most_layouts: Size) -> List<Mark> {
   var marks = givens.list()
   loop {
     invariant is_within_reach(plan, givens, most_layouts, marks)
+    decreases marks.count(mark => mark == :undecided)
 
     steps = next_steps(plan, marks, most_layouts)
     if steps.is_empty() { return marks }
     spec before = marks
-    for step in steps {
+    for done, step in steps {
       invariant is_within_reach(plan, givens, most_layouts, marks)
+      invariant if done == 0 {
+        marks == before
+      } else {
+        marks.count(mark => mark == :undecided) < before.count(mark => mark == :undecided)
+      }
 
       proof step_is_within_reach(plan, givens, most_layouts, before, marks, step)
       marks[step.panel] = step.mark

@@ -22,6 +22,7 @@ pub spec fn is_at_limit(band: Band, marks: [Mark], breach: Breach, mark: Mark) -
 // Nothing sound follows from a wrong mark, so a mistake is pointed out before any step.
 pub fn hint_for(game: Game) -> Hint? {
   spec solution = game.puzzle.solution
+  claim terminates
   claim (result is none) == (game.marks == solution)
   claim (result is some(:mistake(_))) == not keeps(solution, game.marks)
   claim if result is some(:mistake(panel)) {

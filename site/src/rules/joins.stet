@@ -116,7 +116,11 @@ pub fn Joins.reach(self, marks: [Mark], start: Size) -> List<Bool> {
       if reached[at] { waiting.has(at) or @has_spread(marks, reached, at) }
     }
 
+    decreases waiting.size + reached.count(it => not it)
+
+    spec work_left = waiting.size + reached.count(it => not it)
     for done, other in @neighbors[panel] {
+      invariant waiting.size + reached.count(it => not it) == work_left
       invariant reached.size == marks.size and reached[start] and reached[panel]
       invariant @is_attached(marks, reached, start)
       invariant every at in waiting { at < marks.size and reached[at] }
@@ -169,6 +173,7 @@ pub spec fn Joins.is_in_largest_piece(self, marks: [Mark], panel: Int) -> Bool {
 // The solid panels that are cut off from the part of the shell that has the most of them.
 pub fn Joins.strays(self, marks: [Mark]) -> List<Size> {
   require marks.size == @neighbors.size
+  claim terminates
   claim result.is_empty() == not @is_cut(marks)
   claim every panel in result { panel < marks.size and marks[panel] == :solid }
   claim if marks.has(:solid) {
@@ -204,6 +209,7 @@ fn Joins.find_largest_piece(self, marks: [Mark]) -> Size? {
     }
 
     invariant every panel in solid { unseen.has(panel) or @piece_size(marks, panel) <= most }
+    decreases unseen.size
 
     reached = @reach(marks, start)
     size = solid.count(panel => reached[panel])
