@@ -16,6 +16,7 @@ pub type Game {
 
 // `saved` may be anything at all. It's ignored if it can't have come from this puzzle.
 pub fn Game.new(take puzzle: Puzzle, saved: [Mark] = []) -> Game {
+  claim result.puzzle == puzzle
   claim result.marks == if keeps(saved, puzzle.givens) { saved } else { puzzle.givens }
 
   marks = if fits(saved, puzzle) { saved.list() } else { copy puzzle.givens }
@@ -41,6 +42,7 @@ pub fn Game.is_solved(self) -> Bool {
 // A solved shell takes no more marks, so that a stray click can't spoil it.
 pub fn Game.mark(edit self, panel: Size, mark: Mark) {
   require panel < @marks.size
+  claim @puzzle == old @puzzle
   claim @marks
     == if old @is_given(panel) or old @is_solved() {
       old @marks
@@ -53,7 +55,7 @@ pub fn Game.mark(edit self, panel: Size, mark: Mark) {
 }
 
 pub fn Game.start_over(edit self) {
-  claim @marks == @puzzle.givens
+  claim @puzzle == old @puzzle and @marks == @puzzle.givens
 
   @change_to(copy @puzzle.givens)
 }
@@ -68,12 +70,16 @@ pub fn Game.can_undo(self) -> Bool { @history.can_undo() }
 pub fn Game.can_redo(self) -> Bool { @history.can_redo() }
 
 pub fn Game.undo(edit self) {
+  claim @puzzle == old @puzzle
+
   var marks = @marks
   @history.undo(edit marks)
   @bring_back(marks)
 }
 
 pub fn Game.redo(edit self) {
+  claim @puzzle == old @puzzle
+
   var marks = @marks
   @history.redo(edit marks)
   @bring_back(marks)
