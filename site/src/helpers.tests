@@ -29,40 +29,67 @@ pub fn camera_of(tab: BrowserTab, lens: Lens, turn: Turn = first_turn) -> Camera
 }
 
 // A panel is looked for on the globe if it's well in front, and otherwise on the map.
-pub fn lens_for(panel: Size, turn: Turn = first_turn) -> Lens {
-  if turn.rotate(ball.panels[panel].center).z > 0.25 { :globe } else { :map }
+pub fn lens_for(panel: Size, turn: Turn = first_turn, sphere: Sphere = ball) -> Lens {
+  if turn.rotate(sphere.panels[panel].center).z > 0.25 { :globe } else { :map }
 }
 
-pub fn point_at_panel(tab: BrowserTab, panel: Size, turn: Turn = first_turn) {
-  lens = lens_for(panel, turn)
-  pixel = camera_of(tab, lens, turn).on_screen(ball.panels[panel].center)
+pub fn point_at_panel(
+  tab: BrowserTab,
+  panel: Size,
+  turn: Turn = first_turn,
+  sphere: Sphere = ball,
+) {
+  lens = lens_for(panel, turn, sphere)
+  pixel = camera_of(tab, lens, turn).on_screen(sphere.panels[panel].center)
   tab.point_at(board(lens), pixel.x, pixel.y)
 }
 
-pub fn click_panel(tab: BrowserTab, panel: Size, times: Int = 1) {
-  point_at_panel(tab, panel)
+pub fn click_panel(
+  tab: BrowserTab,
+  panel: Size,
+  times: Int = 1,
+  turn: Turn = first_turn,
+  sphere: Sphere = ball,
+) {
+  point_at_panel(tab, panel, turn, sphere)
   for _ in 0..times {
     tab.pointer_down()
     tab.pointer_up()
   }
 }
 
+// Gives none for a color that no panel has, such as a track's or its shadow's.
+fn mark_of(color: TestColor) -> Mark? {
+  is_giant_blue = color.r > 115 and color.g > 185 and color.b > 245
+  if color.r > 200 or is_giant_blue { return :open }
+  if max(color.r, max(color.g, color.b)) <= 85 { return :solid }
+
+  // A shadow on a blue giant's light is as dim as glass, but greener.
+  is_dim_blue = color.r < 130 and max(color.r, color.g) < color.b < 190
+  if is_dim_blue and (color.g - color.r) * 5 < (color.b - color.r) * 2 { :undecided } else { none }
+}
+
 // What a panel looks like. Lines cross the panels, so this goes by the most of several spots.
-pub fn painted_mark(tab: BrowserTab, panel: Size, turn: Turn = first_turn) -> Mark {
-  lens = lens_for(panel, turn)
+pub fn painted_mark(
+  tab: BrowserTab,
+  panel: Size,
+  turn: Turn = first_turn,
+  sphere: Sphere = ball,
+) -> Mark {
+  lens = lens_for(panel, turn, sphere)
   seen = camera_of(tab, lens, turn)
-  shape = ball.panels[panel]
-  spots = shape.corners.map(corner => {
+  shape = sphere.panels[panel]
+  spots = shape.corners.filter_map(corner => {
     pixel = seen.on_screen(shape.center.mix(corner, 0.4).normalize_or_zero())
-    color = tab.color_at(board(lens), pixel.x, pixel.y)
-    if color.r > 200 { Mark.open } else if color.b > 85 { :undecided } else { :solid }
+    mark_of(tab.color_at(board(lens), pixel.x, pixel.y))
   })
 
+  if spots.is_empty() { panic("a panel is painted in none of the panels' colors") }
   Mark.all.max_by(mark => spots.count(spot => spot == mark)) else :undecided
 }
 
-pub fn painted_shell(tab: BrowserTab, turn: Turn = first_turn) -> Text {
-  marks.spell(List.filled_by(ball.panels.size, panel => painted_mark(tab, panel, turn)))
+pub fn painted_shell(tab: BrowserTab, turn: Turn = first_turn, sphere: Sphere = ball) -> Text {
+  marks.spell(List.filled_by(sphere.panels.size, panel => painted_mark(tab, panel, turn, sphere)))
 }
 
 pub fn status(tab: BrowserTab) -> Text { tab.texts(css(".advice p")).join(" ") }

@@ -1,4 +1,7 @@
-import ../setter { set_puzzle }
+import ../setter { System, set_puzzle }
+
+// How the shell is turned when its page opens.
+pub fn turn_on_arrival(system: System) -> Turn { opening_turn(system.orbits[0]) }
 
 test "a puzzle opens with its first band across the front" {
   orbit = copy set_puzzle(:dwarf, each(1..=12)).orbits[0]
