@@ -9,6 +9,8 @@ pub fn cube_puzzle() -> Puzzle {
 
 expect spell(cube_puzzle().solution) == "#o#o" + "####"
 
+expect Puzzle.of(cube_plan((2, 1), (0, 4)), parse("#..."), 0) is none
+
 test "a puzzle with two solutions is refused" {
   expect Puzzle.of(cube_plan((2, 2), (0, 4)), parse("#..." + "...."), 9) is none
 }

@@ -44,3 +44,12 @@ test "the help has a worked example, and the game's keys wait until it's closed"
   tab.click("Back to the shell")
   expect tab.count(role(:dialog)) == 0
 }
+
+test "left and down turn the shell the other way" {
+  set_time_limit(2m)
+  tab = open_page()
+  for key in ["left", "down", "down"] { tab.press(key) }
+  wait(2s)
+  turn = spun(spun(first_turn, point(0.0, -arrow_turn, 0.0)), point(2.0 * arrow_turn, 0.0, 0.0))
+  expect painted_shell(tab, turn) == givens
+}

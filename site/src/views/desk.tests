@@ -124,3 +124,50 @@ test "a hint that compares layouts draws each of them, and they agree on its pan
   expect tab.count(css(".ways .pointed.mark-solid")) == 5
   expect tab.count(css(".ways .mark-open")) == 5 * 8
 }
+
+// The first red dwarf whose hints come to a bridge, with the marks at that point and the bridge.
+fn first_bridge() -> (Int, Text, Size) {
+  for number in 1..=20 {
+    var game = Game(set_puzzle(:dwarf, number).puzzle)
+    while hint_for(game) is some(:step(step)) {
+      if step.reason == :split and step.mark == :solid {
+        return (number, spell(game.marks), step.panel)
+      }
+
+      game.mark(step.panel, step.mark)
+    }
+  }
+
+  panic("some puzzle needs the rule that the shell is one piece")
+}
+
+test "a hint that rests on no band leaves the chosen planet alone, and marks its bridge" {
+  set_time_limit(2m)
+  (number, marks, bridge) = first_bridge()
+  tab = open_page("/?star=dwarf&shell={number}")
+  tab.store(:local, "sun-shell", "\{\"shells\": \{\"dwarf-{number}\": \"{marks}\"}}")
+  tab.click(css("#clue-3"))
+  tab.click("Hint")
+  expect status(tab) == "A window here would cut the shell in two, so it's solid."
+  expect tab.texts(css(".dial .title")) == ["Dusk"] and tab.count(css(".ways")) == 0
+  tab.click("Mark it")
+  saved = tab.stored(:local, "sun-shell") else panic("a mark is saved")
+  expect saved.contains("{marks[..bridge]}#{marks[bridge + 1..]}")
+}
+
+test "Undo, Redo and Start over are saved, as a mark is" {
+  set_time_limit(2m)
+  (buttons, mark) = each(("Undo", "solid"), ("Undo,Redo", "open"), ("Start over", "undecided"))
+  tab = open_page()
+  click_panel(tab, 9, times: 2)
+  for button in buttons.split(',') { tab.click(button) }
+  tab.reload()
+  expect tab.name_of(css("#panel-9")) == "Panel 9, {mark}"
+}
+
+test "hints alone finish a shell" {
+  set_time_limit(3m)
+  tab = open_page()
+  for _ in 0..2 * givens.bytes.count(letter => letter == '.') { tab.press("h") }
+  expect status(tab) == "Every planet has the daylight that it was promised."
+}
