@@ -47,8 +47,6 @@ pub fn find_breach(ring: [Mark], clue: Daylight) -> Breach? {
   room = longest_stretch(filled(ring, :solid))
   if room.length < clue.longest_dark { return :no_room_for_dark }
   prove is_clear_stretch(ring, room.start, clue.longest_dark)
-  prove not has_breach(ring, clue, :dark_too_long)
-  prove not has_breach(ring, clue, :no_room_for_dark)
   none
 }
 

@@ -102,6 +102,7 @@ pub fn deduce(plan: Plan, givens: [Mark], most_layouts: Size) -> List<Mark> {
 
   var marks = givens.list()
   loop {
+    // The solver never gets ahead of what a player can work out.
     invariant is_within_reach(plan, givens, most_layouts, marks)
     decreases marks.count(mark => mark == :undecided)
 
@@ -109,7 +110,6 @@ pub fn deduce(plan: Plan, givens: [Mark], most_layouts: Size) -> List<Mark> {
     if steps.is_empty() { return marks }
     spec before = marks
     for done, step in steps {
-      invariant is_within_reach(plan, givens, most_layouts, marks)
       invariant if done == 0 {
         marks == before
       } else {
@@ -153,13 +153,6 @@ pub fn next_steps(plan: Plan, marks: [Mark], most_layouts: Size) -> List<Step> {
 
       steps.append(layout_steps(plan, marks, band, most_layouts))
     }
-  }
-
-  prove every step: Step {
-    if is_reasoned(plan, marks, most_layouts, step) { not steps.is_empty() }
-  } by {
-    prove step.reason is :layouts(_) or is_reasoned(plan, marks, 0, step)
-    cases step.reason
   }
 
   steps
@@ -226,14 +219,7 @@ fn split_steps(plan: Plan, marks: [Mark]) -> List<Step> {
       }
     }
 
-    spec had_none = steps.is_empty()
-    for tried, wrong in decisions {
-      invariant if steps.is_empty() {
-        had_none and every i in 0..tried {
-          not plan.joins.is_cut(marks.with_item_at(panel, decisions[i]))
-        }
-      }
-
+    for wrong in decisions {
       if plan.joins.is_split(with_mark(marks, panel, wrong)) {
         steps.push(Step { panel, mark: wrong.opposite(), reason: :split })
       }

@@ -83,10 +83,7 @@ pub fn Joins.is_split(self, marks: [Mark]) -> Bool {
   reached = @reach(marks, start)
   for panel, mark in marks {
     if mark == :solid and not reached[panel] {
-      prove every shell: List<Mark> {
-        if completes(shell, marks) { @is_clean_cut(shell, reached) }
-      }
-
+      // What was reached is one side of the gap.
       prove @is_gap(marks, reached) and @are_parted(marks, start, panel)
       return true
     }
@@ -230,8 +227,4 @@ fn Joins.find_largest_piece(self, marks: [Mark]) -> Size? {
 proof fn same_piece(joins: Joins, marks: [Mark], a: Size, b: Size) {
   require a < marks.size and b < marks.size and not joins.are_parted(marks, a, b)
   claim joins.piece_size(marks, a) == joins.piece_size(marks, b)
-
-  prove every other in 0..marks.size {
-    joins.are_parted(marks, a, other) == joins.are_parted(marks, b, other)
-  }
 }

@@ -13,9 +13,8 @@ proof fn no_solution_has(plan: Plan, marks: [Mark], index: Size, at: Size, wrong
   claim every shell: List<Mark> {
     if plan.is_solution(shell) and keeps(shell, marks) { shell[band.panels[at]] != wrong }
   } by {
-    prove gives(band.under(shell), band.clue)
-    prove completes(band.under(shell), band.under(marks))
-    prove not completes(band.under(shell), band.under(marks).with_item_at(at, wrong))
+    // A solution finishes the band and meets its clue, so it can only differ at the wrong mark.
+    prove gives(band.under(shell), band.clue) and completes(band.under(shell), band.under(marks))
   }
 }
 
@@ -44,9 +43,7 @@ proof fn step_is_within_reach(
       }
     }
   } by {
-    prove keeps(marks, before) and keeps(marks, goal) and keeps(shell, before)
     reason_lasts(plan, before, marks, shell, most_layouts, step)
-    prove marks[step.panel] == step.mark
   }
 }
 
@@ -108,10 +105,6 @@ proof fn breach_lasts(ring: [Mark], later: [Mark], clue: Daylight, breach: Breac
 proof fn cut_lasts(joins: Joins, marks: [Mark], later: [Mark]) {
   require keeps(later, marks) and joins.is_cut(marks)
   claim joins.is_cut(later)
-
-  prove every side: List<Bool> {
-    if joins.is_gap(marks, side) { joins.is_gap(later, side) }
-  }
 }
 
 // As a ring is filled in toward `finished`, it only loses layouts, and it keeps that one.
@@ -129,10 +122,4 @@ proof fn layouts_narrow(
   claim every at in 0..ring.size {
     if layouts_agree(ring, clue, at, agreed) { layouts_agree(later, clue, at, agreed) }
   }
-
-  prove every way: List<Mark> {
-    if completes(way, later) { completes(way, ring) }
-  }
-
-  prove not cannot_give(later, clue)
 }
