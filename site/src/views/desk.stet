@@ -1,6 +1,7 @@
 // The line of advice and the buttons under the globe.
 import icons { Icon }
 import ../advice
+import ../progress { last_number }
 import ../rules/hint { Hint }
 import ../state/motion
 import ../state/play
@@ -43,9 +44,11 @@ view Advice() {
   if play.is_solved {
     <div class="triumph">
       <p>"Every planet has the daylight that it was promised."</p>
-      <button class="primary" on.click={play.step(1)}>
-        "Build another"<Icon name={icons.arrow_right}/>
-      </button>
+      if play.choice.number < last_number {
+        <button class="primary" on.click={play.step(1)}>
+          "Build another"<Icon name={icons.arrow_right}/>
+        </button>
+      }
     </div>
   } else if play.hint is some(hint) {
     <Explanation hint={hint}/>

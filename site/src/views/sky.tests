@@ -1,6 +1,7 @@
 import test_tabs { BrowserTab, TestColor, css, wait }
-import ../helpers { board, click_panel, open_saved, settle, solution }
+import ../helpers { board, click_panel, open_page, open_saved, settle, solution, status }
 import ../paint/worlds { SkyTime, World, pixel_of, world_at }
+import ../rules/marks { spell }
 import ../setter { set_puzzle }
 import ../space/camera { Camera, first_turn }
 
@@ -50,4 +51,13 @@ test "a solved shell leads on to the next" {
   tab = open_saved(solution)
   tab.click("Build another")
   expect tab.is_visible("Shell 2") and tab.is_enabled("Hint")
+}
+
+test "the last shell doesn't offer a next one" {
+  set_time_limit(2m)
+  tab = open_page("/?star=dwarf&shell=999999")
+  marks = spell(set_puzzle(:dwarf, 999_999).puzzle.solution)
+  tab.store(:local, "sun-shell", "\{\"shells\": \{\"dwarf-999999\": \"{marks}\"}}")
+  expect status(tab) == "Every planet has the daylight that it was promised."
+  expect not tab.is_visible("Build another")
 }
