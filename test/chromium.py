@@ -1,0 +1,86 @@
+"""Opens the built site in a real Chromium, for the mishaps that a page test can't cause."""
+import functools
+import http.server
+import json
+import os
+import shutil
+import signal
+import threading
+import time
+
+
+class QuietHandler(http.server.SimpleHTTPRequestHandler):
+    def log_message(self, *_):
+        pass
+
+
+def serve_site():
+    """Serves the site until the script ends, and returns its address."""
+    handler = functools.partial(QuietHandler, directory=os.environ["SITE"])
+    server = http.server.ThreadingHTTPServer(("127.0.0.1", int(os.environ["PORT"])), handler)
+    threading.Thread(target=server.serve_forever, daemon=True).start()
+    return os.environ["URL"]
+
+
+class Chromium:
+    """A browser with one tab. It's killed, as by a crash, at the end of its `with`."""
+
+    def __init__(self, profile):
+        program = os.getenv("CHROME") or os.getenv("CHROME_PATH") or shutil.which("chromium")
+        flags = ["--headless", "--remote-debugging-pipe", "--window-size=1280,800"]
+        if os.geteuid() == 0:
+            flags.append("--no-sandbox")  # Chromium won't start as root without it.
+
+        # It reads commands from file 3, and answers on file 4.
+        (its_input, self.commands), (self.answers, its_output) = os.pipe(), os.pipe()
+        self.process = os.posix_spawn(
+            program,
+            [program, *flags, f"--user-data-dir={profile}"],
+            os.environ,
+            file_actions=[
+                (os.POSIX_SPAWN_DUP2, its_input, 3),
+                (os.POSIX_SPAWN_DUP2, its_output, 4),
+                (os.POSIX_SPAWN_OPEN, 2, os.devnull, os.O_WRONLY, 0),
+            ],
+            setpgroup=0,
+        )
+        os.close(its_input)
+        os.close(its_output)
+        self.unread, self.session = b"", {}
+
+    def __enter__(self):
+        tab = self.call("Target.createTarget", url="about:blank")
+        self.session = self.call("Target.attachToTarget", flatten=True, **tab)
+        return self
+
+    def __exit__(self, *_):
+        os.killpg(self.process, signal.SIGKILL)
+        os.waitpid(self.process, 0)
+
+    def call(self, method, **params):
+        command = {"id": 1, "method": method, "params": params, **self.session}
+        os.write(self.commands, json.dumps(command).encode() + b"\0")
+        while True:
+            while b"\0" not in self.unread:
+                more = os.read(self.answers, 1 << 16)
+                assert more, "Chromium has gone"
+                self.unread += more
+            text, self.unread = self.unread.split(b"\0", 1)
+            message = json.loads(text)
+            if "id" in message:
+                return message["result"]
+
+    def run(self, script):
+        answer = self.call("Runtime.evaluate", expression=script, returnByValue=True)
+        assert "exceptionDetails" not in answer, answer
+        return answer["result"].get("value")
+
+    def expect_soon(self, script, expected, what):
+        deadline = time.monotonic() + 20
+        while (found := self.run(script)) != expected:
+            assert time.monotonic() < deadline, f"{what}: {found!r}, and not {expected!r}"
+            time.sleep(0.1)
+
+    def visit(self, address):
+        self.call("Page.navigate", url=address)
+        self.expect_soon("!!document.querySelector('.dial')", True, "the page is drawn")
