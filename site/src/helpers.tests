@@ -115,7 +115,7 @@ pub fn solve(tab: BrowserTab, leave_out: [Size] = []) {
 pub fn open_saved(marks: Str) -> BrowserTab {
   tab = open_page()
   tab.set_reduced_motion(true)
-  tab.store(:local, "sun-shell", "\{\"shells\": \{\"dwarf-1\": \"{marks}\"}}")
+  tab.store(:unsent, "sun-shell", "\{\"shells\": \{\"dwarf-1\": \"{marks}\"}}")
   tab.reload()
   settle()
   tab

@@ -7,7 +7,11 @@ import ../rules/hint { Hint, hint_for }
 import ../rules/marks { Mark }
 import ../setter { Star, set_puzzle }
 
-live saved = storage.slot("sun-shell", Progress(), on.outside_change: catch_up())
+// Only `:unsent` outlasts a crash. A save that an older build left in `:local` is its first value.
+live older_save = storage.slot("sun-shell", Progress())
+
+live saved =
+  storage.slot("sun-shell", @older_save.value, area: :unsent, on.outside_change: catch_up())
 
 pub var choice = Choice.read(router.query("star"), router.query("shell")) else @saved.value.latest()
 pub var system = set_puzzle(@choice.star, @choice.number)

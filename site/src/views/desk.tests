@@ -117,7 +117,7 @@ test "a hint that compares layouts draws each of them, and they agree on its pan
   set_time_limit(2m)
   tab = open_page("/?star=giant&shell=2")
   marks = spell(game_with_layouts().marks)
-  tab.store(:local, "sun-shell", "\{\"shells\": \{\"giant-2\": \"{marks}\"}}")
+  tab.store(:unsent, "sun-shell", "\{\"shells\": \{\"giant-2\": \"{marks}\"}}")
   tab.click("Hint")
   expect status(tab) == "Only 5 layouts keep the promise to Neve, and this panel is solid in each."
   expect tab.count(css(".ways .strip")) == 5
@@ -145,13 +145,13 @@ test "a hint that rests on no band leaves the chosen planet alone, and marks its
   set_time_limit(2m)
   (number, marks, bridge) = first_bridge()
   tab = open_page("/?star=dwarf&shell={number}")
-  tab.store(:local, "sun-shell", "\{\"shells\": \{\"dwarf-{number}\": \"{marks}\"}}")
+  tab.store(:unsent, "sun-shell", "\{\"shells\": \{\"dwarf-{number}\": \"{marks}\"}}")
   tab.click(css("#clue-3"))
   tab.click("Hint")
   expect status(tab) == "A window here would cut the shell in two, so it's solid."
   expect tab.texts(css(".dial .title")) == ["Dusk"] and tab.count(css(".ways")) == 0
   tab.click("Mark it")
-  saved = tab.stored(:local, "sun-shell") else panic("a mark is saved")
+  saved = tab.stored(:unsent, "sun-shell") else panic("a mark is saved")
   expect saved.contains("{marks[..bridge]}#{marks[bridge + 1..]}")
 }
 

@@ -1,4 +1,4 @@
-import test_tabs { BrowserTab, css, wait }
+import test_tabs { BrowserTab, css, open_blank_tab, wait }
 import ../helpers { board, camera_of, givens, open_page, painted_shell, settle, status }
 
 with test_tabs
@@ -64,9 +64,27 @@ test "a tab that's on another puzzle leaves this one alone" {
   expect first_wedge(left) == "Panel 1, open"
 }
 
+test "an older build's save is carried on, and is left as it was in case of a rollback" {
+  set_time_limit(2m)
+  older = `{"last_star":"sun","numbers":{"sun":12},"shells":{"dwarf-1":"o` + givens[1..] + `"}}`
+  tab = open_blank_tab()
+  tab.set_frame_rate(10)
+  tab.store(:local, "sun-shell", older)
+  tab.visit("/")
+  expect tab.address() == "/?star=sun&shell=12"
+  tab.click("Next shell")
+  tab.reload()
+  tab.click("Red dwarf")
+  expect first_wedge(tab) == "Panel 1, open"
+  tab.right_click(css("#panel-0"))
+  tab.reload()
+  expect first_wedge(tab) == "Panel 1, solid"
+  expect tab.stored(:local, "sun-shell") == older
+}
+
 test "a save that's damaged gives a fresh puzzle" {
   tab = open_page()
-  tab.store(:local, "sun-shell", each("\{", `{"shells": {"dwarf-1": "##o"}}`))
+  tab.store(:unsent, "sun-shell", each("\{", `{"shells": {"dwarf-1": "##o"}}`))
   tab.reload()
   expect first_wedge(tab) == "Panel 1, undecided" and tab.is_disabled("Start over")
 }

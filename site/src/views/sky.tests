@@ -57,7 +57,7 @@ test "the last shell doesn't offer a next one" {
   set_time_limit(2m)
   tab = open_page("/?star=dwarf&shell=999999")
   marks = spell(set_puzzle(:dwarf, 999_999).puzzle.solution)
-  tab.store(:local, "sun-shell", "\{\"shells\": \{\"dwarf-999999\": \"{marks}\"}}")
+  tab.store(:unsent, "sun-shell", "\{\"shells\": \{\"dwarf-999999\": \"{marks}\"}}")
   expect status(tab) == "Every planet has the daylight that it was promised."
   expect not tab.is_visible("Build another")
 }
