@@ -111,11 +111,16 @@ pub fn solve(tab: BrowserTab, leave_out: [Size] = []) {
   }
 }
 
+// Saves one shell's marks, as another tab would. A tab that's frozen or busy doesn't hear of it.
+pub fn store_marks(tab: BrowserTab, shell: Str, marks: Str, is_heard: Bool = true) {
+  tab.store(:unsent, "sun-shell", "\{\"shells\": \{\"{shell}\": \"{marks}\"}}", is_heard: is_heard)
+}
+
 // Opens the first puzzle as a player left it. With less motion, the planets stay where they start.
 pub fn open_saved(marks: Str) -> BrowserTab {
   tab = open_page()
   tab.set_reduced_motion(true)
-  tab.store(:unsent, "sun-shell", "\{\"shells\": \{\"dwarf-1\": \"{marks}\"}}")
+  store_marks(tab, "dwarf-1", marks)
   tab.reload()
   settle()
   tab

@@ -1,7 +1,7 @@
 import test_tabs { css, wait }
 import ../helpers {
   ball, board, camera_of, click_panel, edge_color, givens, open_page, painted_mark, painted_shell,
-  settle, solution, solve, status,
+  settle, solution, solve, status, store_marks,
 }
 import ../rules/game { Game }
 import ../rules/hint { hint_for }
@@ -117,7 +117,7 @@ test "a hint that compares layouts draws each of them, and they agree on its pan
   set_time_limit(2m)
   tab = open_page("/?star=giant&shell=2")
   marks = spell(game_with_layouts().marks)
-  tab.store(:unsent, "sun-shell", "\{\"shells\": \{\"giant-2\": \"{marks}\"}}")
+  store_marks(tab, "giant-2", marks)
   tab.click("Hint")
   expect status(tab) == "Only 5 layouts keep the promise to Neve, and this panel is solid in each."
   expect tab.count(css(".ways .strip")) == 5
@@ -145,7 +145,7 @@ test "a hint that rests on no band leaves the chosen planet alone, and marks its
   set_time_limit(2m)
   (number, marks, bridge) = first_bridge()
   tab = open_page("/?star=dwarf&shell={number}")
-  tab.store(:unsent, "sun-shell", "\{\"shells\": \{\"dwarf-{number}\": \"{marks}\"}}")
+  store_marks(tab, "dwarf-{number}", marks)
   tab.click(css("#clue-3"))
   tab.click("Hint")
   expect status(tab) == "A window here would cut the shell in two, so it's solid."

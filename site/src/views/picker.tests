@@ -1,5 +1,7 @@
 import test_tabs { BrowserTab, css, open_blank_tab, wait }
-import ../helpers { board, camera_of, givens, open_page, painted_shell, settle, status }
+import ../helpers {
+  board, camera_of, givens, open_page, painted_shell, settle, status, store_marks,
+}
 
 with test_tabs
 
@@ -52,6 +54,15 @@ test "two tabs on one puzzle build the same shell" {
   expect left.is_disabled("Undo")
   right.click("Undo")
   expect first_wedge(left) == "Panel 1, open" and status(left) == "28 panels left to decide."
+}
+
+test "a tab that hasn't heard of another's marks doesn't erase them" {
+  tab = open_page()
+  store_marks(tab, "dwarf-1", "o##" + givens[3..], is_heard: false)
+  tab.click(css("#panel-33"))
+  expect status(tab) == "25 panels left to decide."
+  tab.reload()
+  expect status(tab) == "25 panels left to decide."
 }
 
 test "a tab that's on another puzzle leaves this one alone" {

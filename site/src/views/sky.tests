@@ -1,5 +1,7 @@
 import test_tabs { BrowserTab, TestColor, css, wait }
-import ../helpers { board, click_panel, open_page, open_saved, settle, solution, status }
+import ../helpers {
+  board, click_panel, open_page, open_saved, settle, solution, status, store_marks,
+}
 import ../paint/worlds { SkyTime, World, pixel_of, world_at }
 import ../rules/marks { spell }
 import ../setter { set_puzzle }
@@ -57,7 +59,7 @@ test "the last shell doesn't offer a next one" {
   set_time_limit(2m)
   tab = open_page("/?star=dwarf&shell=999999")
   marks = spell(set_puzzle(:dwarf, 999_999).puzzle.solution)
-  tab.store(:unsent, "sun-shell", "\{\"shells\": \{\"dwarf-999999\": \"{marks}\"}}")
+  store_marks(tab, "dwarf-999999", marks)
   expect status(tab) == "Every planet has the daylight that it was promised."
   expect not tab.is_visible("Build another")
 }
