@@ -1,0 +1,94 @@
+import json
+import test_tabs { BrowserTab, css }
+import ../helpers { givens, open_page, store_marks }
+import ../rules/marks { parse, spell }
+
+with test_tabs
+
+// Some undecided panels of the first band. This tab marks the first two, and another tab the rest.
+const panels: [Size] = [0, 9, 33, 37, 36, 13, 16]
+
+type Event =
+  | press(is_second: Bool)
+  | undo
+  | redo
+  | start_over
+  | look_away
+  | other_tab(is_heard: Bool)
+
+type Events = List<Event> where it.size <= 12
+
+fn saved_marks(tab: BrowserTab) -> Text {
+  progress = json.decode<Progress>(tab.stored(:unsent, "sun-shell") else "\{}")
+  marks = progress.marks(Choice { star: :dwarf, number: 1 })
+  if marks.is_empty() { givens } else { spell(marks) }
+}
+
+fn shows(tab: BrowserTab, marks: [Mark]) -> Bool {
+  panels.all(panel => tab.count(css("#panel-{panel}.mark-{marks[panel].name}")) == 1)
+}
+
+// `shells` is what Undo and Redo go through, and another tab's mark starts that list again.
+fn compare_with_model(events: [Event]) {
+  tab = open_page()
+  var shells = List.filled(1, parse(givens)), now = 0
+  for event in events {
+    var next = shells[now]
+    match event {
+      :press(is_second) => {
+        panel = panels[Int(is_second)]
+        tab.click(css("#panel-{panel}"))
+        next[panel] = Mark.all[(Int(next[panel]) + 1) % 3]
+      }
+      :undo => {
+        tab.press("ctrl+z")
+        now = max(now - 1, 0)
+        next = shells[now]
+      }
+      :redo => {
+        tab.press("ctrl+shift+z")
+        now = min(now + 1, shells.size - 1)
+        next = shells[now]
+      }
+      :start_over => {
+        if tab.is_disabled("Start over") { continue }
+        tab.click("Start over")
+        next = parse(givens)
+      }
+      :look_away => {
+        tab.click("Next shell")
+        tab.click("Previous shell")
+        (shells, now) = ([next], 0)
+      }
+      :other_tab(is_heard) => {
+        panel = panels[2..].first_where(it => next[it] == :undecided) else continue
+        next[panel] = :solid
+        store_marks(tab, "dwarf-1", spell(next), is_heard: is_heard)
+        (shells, now) = ([next], 0)
+        if not is_heard { continue }
+      }
+    }
+
+    if next != shells[now] {
+      now += 1
+      shells.truncate(now)
+      shells.push(next)
+    }
+
+    expect saved_marks(tab) == spell(shells[now])
+    expect shows(tab, shells[now])
+  }
+}
+
+test "each move is made on the newest saved shell, and what's shown is what's saved" (
+  events: Events,
+) {
+  set_time_limit(5m)
+  compare_with_model(events)
+}
+
+test "so is the first move after a save that the tab missed" {
+  set_time_limit(2m)
+  move = each(Event.press(true), :undo, :redo, :start_over, :look_away)
+  compare_with_model([:press(false), :press(false), :undo, :other_tab(false), move, :undo])
+}
