@@ -50,8 +50,7 @@ pub fn cycle(panel: Size, is_backward: Bool) {
     return
   }
 
-  @game.mark(panel, next_mark(@game.marks[panel], is_backward))
-  after_change()
+  move(game => game.mark(panel, next_mark(game.marks[panel], is_backward)))
 }
 
 pub fn ask_for_hint() {
@@ -62,31 +61,21 @@ pub fn ask_for_hint() {
 
 // Takes the hint's step, or clears its mistake.
 pub fn follow_hint() {
-  shown = @hint else return
-  match shown {
-    :mistake(panel) => @game.mark(panel, :undecided)
-    :step(step) => @game.mark(step.panel, step.mark)
-  }
-
-  after_change()
+  move(game => match @hint {
+    none => {}
+    some(:mistake(panel)) => game.mark(panel, :undecided)
+    some(:step(step)) => game.mark(step.panel, step.mark)
+  })
 }
 
-pub fn undo() {
-  @game.undo()
-  after_change()
-}
+pub fn undo() { move(game => game.undo()) }
+pub fn redo() { move(game => game.redo()) }
+pub fn start_over() { move(game => game.start_over()) }
 
-pub fn redo() {
-  @game.redo()
-  after_change()
-}
-
-pub fn start_over() {
-  @game.start_over()
-  after_change()
-}
-
-fn after_change() {
+// The whole shell is saved, so a move starts from the newest save, even if this tab missed it.
+fn move(make_move: fn(edit Game)) {
+  @saved.read_again()
+  make_move(edit @game)
   @remark = none
   (choice_now, marks) = (@choice, @game.marks)
   @saved.change(it => it.keep(choice_now, marks))

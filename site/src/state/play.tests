@@ -1,4 +1,5 @@
 import json
+import random
 import test_tabs { BrowserTab, css }
 import ../helpers { givens, open_page, store_marks }
 import ../rules/marks { parse, spell }
@@ -15,8 +16,6 @@ type Event =
   | start_over
   | look_away
   | other_tab(is_heard: Bool)
-
-type Events = List<Event> where it.size <= 12
 
 fn saved_marks(tab: BrowserTab) -> Text {
   progress = json.decode<Progress>(tab.stored(:unsent, "sun-shell") else "\{}")
@@ -80,15 +79,43 @@ fn compare_with_model(events: [Event]) {
   }
 }
 
-test "each move is made on the newest saved shell, and what's shown is what's saved" (
-  events: Events,
-) {
-  set_time_limit(5m)
-  compare_with_model(events)
+const kinds: [Event] = [
+  :press(false), :press(true), :undo, :redo, :start_over, :look_away, :other_tab(false),
+  :other_tab(true),
+]
+
+// Each run needs a browser, so there are a few long ones, and not hundreds of generated ones.
+test "each move is made on the newest saved shell, and what's shown is what's saved" {
+  set_time_limit(3m)
+  var rng = random.new(each(1..=6))
+  compare_with_model(List.filled_by(40, _ => kinds[rng.below(kinds.size)]))
 }
 
 test "so is the first move after a save that the tab missed" {
   set_time_limit(2m)
   move = each(Event.press(true), :undo, :redo, :start_over, :look_away)
   compare_with_model([:press(false), :press(false), :undo, :other_tab(false), move, :undo])
+}
+
+test "a hint about a mistake that another tab has mended clears nothing" {
+  tab = open_page()
+  tab.click(css("#panel-0"))
+  tab.click("Hint")
+  store_marks(tab, "dwarf-1", "o" + givens[1..], is_heard: false)
+  tab.click("Clear it")
+  expect saved_marks(tab) == "o" + givens[1..] and tab.count(css("#panel-0.mark-open")) == 1
+}
+
+test "marks that couldn't be saved are kept in the tab, and saved once there's room" {
+  set_time_limit(2m)
+  tab = open_page()
+  tab.click(css("#panel-0"))
+  tab.set_storage_full(true)
+  tab.click(css("#panel-0"))
+  tab.click(css("#panel-9"))
+  tab.click("Next shell")
+  tab.click("Previous shell")
+  tab.set_storage_full(false)
+  tab.click(css("#panel-9"))
+  expect saved_marks(tab) == "o" + givens[1..9] + "o" + givens[10..]
 }
