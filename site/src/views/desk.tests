@@ -42,6 +42,14 @@ test "a broken promise is explained" {
   expect status(tab) == "Frost has no room left for its dark stretch of 7."
 }
 
+test "a click on a bolted panel doesn't hide a warning" {
+  tab = open_page()
+  click_panel(tab, 13, times: 2)
+  click_panel(tab, 32)
+  expect tab.is_visible("That panel is bolted in place. It came with the puzzle.")
+  expect tab.is_visible("Frost has no room left for its dark stretch of 7.")
+}
+
 test "a solid panel that's ringed by windows is outlined in red" {
   set_time_limit(2m)
   tab = open_page()
