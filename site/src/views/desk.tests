@@ -1,7 +1,7 @@
 import test_tabs { css, wait }
 import ../helpers {
-  ball, board, camera_of, click_panel, edge_color, givens, open_page, painted_mark, painted_shell,
-  settle, solution, solve, status, store_marks,
+  ball, board, camera_of, click_panel, edge_color, givens, open_page, open_saved, painted_mark,
+  painted_shell, settle, solution, solve, status, store_marks,
 }
 import ../rules/game { Game }
 import ../rules/hint { hint_for }
@@ -109,6 +109,22 @@ test "a hint is withdrawn when the shell changes under it" {
   expect tab.is_visible("Mark it")
   tab.click("Undo")
   expect tab.is_visible("Hint") and not tab.is_visible("Mark it")
+}
+
+test "a hint or a warning stays for as long as the marks do" {
+  set_time_limit(2m)
+  tab = open_saved(givens[..13] + "o" + givens[14..])
+  kind = each("p.alarm", "p.hint")
+  if kind == "p.hint" { tab.click("Hint") }
+  said = tab.texts(css(kind))
+  expect said.size == 1
+
+  // Enter is pressed on a bolted panel, and there's nothing to undo or redo.
+  for keys in ["ctrl+z", "ctrl+shift+z", "enter", "left", "n", "p", "? escape"] {
+    if keys == "enter" { tab.focus(css("#panel-32")) }
+    for key in keys.split(' ') { tab.press(key) }
+    expect (keys, tab.texts(css(kind))) == (keys, said)
+  }
 }
 
 // The marks on a blue giant at the point where a hint first compares five layouts.
