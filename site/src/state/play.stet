@@ -19,10 +19,14 @@ pub var game = Game(@system.puzzle, @saved.value.marks(@choice))
 pub live is_solved = @game.is_solved()
 pub live strays = @game.puzzle.plan.joins.strays(@game.marks)
 
-// An answer to the player's last action, which stands until the shell changes.
-pub type Remark = bolted | hint(Hint)
-pub var remark: Remark? = none
-pub live hint: Hint? = if @remark is some(:hint(found)) { found } else { none }
+// The page's remarks on what the player did, which go when the shell changes.
+pub var hint: Hint? = none
+pub var has_tried_bolted = false
+
+fn clear_remarks() {
+  @hint = none
+  @has_tried_bolted = false
+}
 
 // The band that's outlined on the shell.
 pub var chosen_band: Size = 0
@@ -46,7 +50,7 @@ table next_mark(mark: Mark, is_backward: Bool) -> Mark {
 
 pub fn cycle(panel: Size, is_backward: Bool) {
   if @game.is_given(panel) {
-    @remark = :bolted
+    @has_tried_bolted = true
     return
   }
 
@@ -55,7 +59,8 @@ pub fn cycle(panel: Size, is_backward: Bool) {
 
 pub fn ask_for_hint() {
   found = hint_for(@game) else return
-  @remark = :hint(found)
+  @hint = found
+  @has_tried_bolted = false
   @chosen_band = found.band() else @chosen_band
 }
 
@@ -75,8 +80,10 @@ pub fn start_over() { move(game => game.start_over()) }
 // The whole shell is saved, so a move starts from the newest save, even if this tab missed it.
 fn move(make_move: fn(edit Game)) {
   @saved.read_again()
+  before = @game.marks
   make_move(edit @game)
-  @remark = none
+  if @game.marks == before { return }
+  clear_remarks()
   (choice_now, marks) = (@choice, @game.marks)
   @saved.change(it => it.keep(choice_now, marks))
 }
@@ -86,7 +93,7 @@ fn catch_up() {
   marks = @saved.value.marks(@choice)
   if marks.is_empty() or marks == @game.marks { return }
   @game = Game(@system.puzzle, marks)
-  @remark = none
+  clear_remarks()
 }
 
 pub fn open_star(star: Star) { open(@saved.value.latest_of(star)) }
@@ -103,7 +110,7 @@ fn open(next: Choice) {
   @game = Game(@system.puzzle, @saved.value.marks(next))
   @chosen_band = 0
   @hovered = none
-  @remark = none
+  clear_remarks()
 }
 
 // The address names the puzzle, so that it can be sent to a friend.

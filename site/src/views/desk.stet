@@ -41,6 +41,10 @@ pub view Desk() {
 }
 
 view Advice() {
+  if play.has_tried_bolted and not play.is_solved {
+    <p>"That panel is bolted in place. It came with the puzzle."</p>
+  }
+
   if play.is_solved {
     <div class="triumph">
       <p>"Every planet has the daylight that it was promised."</p>
@@ -52,11 +56,9 @@ view Advice() {
     </div>
   } else if play.hint is some(hint) {
     <Explanation hint={hint}/>
-  } else if play.remark == :bolted {
-    <p>"That panel is bolted in place. It came with the puzzle."</p>
   } else if advice.warning(play.game, play.chosen_band) is some(warning) {
     <p class="alarm">{warning}</p>
-  } else {
+  } else if not play.has_tried_bolted {
     <p>{advice.progress(play.game)}</p>
   }
 }

@@ -118,11 +118,12 @@ test "a hint and a pointed panel don't follow the player to a smaller star" {
   middle = camera_of(tab, :globe).middle
   tab.finger_down(board(:globe), middle.x + 120.0, middle.y)
   tab.finger_up()
-  tab.press("h")
   expect tab.count(css(".crossed")) > 0 and tab.count(css("p.hint")) == 1
+  expect status(tab).starts_with("That panel is bolted")
   tab.tap("Red dwarf")
   settle()
   expect tab.count(css(".crossed")) == 0 and tab.count(css("p.hint")) == 0
+  expect status(tab).starts_with("Choose a planet")
 }
 
 test "a hint is withdrawn when another tab changes the shell" {
