@@ -1,4 +1,4 @@
-import test_tabs { css, role, wait }
+import test_tabs { BrowserTab, css, role, wait }
 import ../helpers { givens, open_page, painted_shell, status }
 import ../space/camera { first_turn, spun }
 
@@ -52,4 +52,18 @@ test "left and down turn the shell the other way" {
   wait(2s)
   turn = spun(spun(first_turn, point(0.0, -arrow_turn, 0.0)), point(2.0 * arrow_turn, 0.0, 0.0))
   expect painted_shell(tab, turn) == givens
+}
+
+// Holds a key down for about two seconds' worth of repeats.
+fn hold(tab: BrowserTab, key: Str) {
+  tab.key_down(key)
+  for _ in 0..60 { tab.key_repeat(key) }
+  tab.key_up(key)
+}
+
+test "holding H shows one hint, and doesn't give the puzzle away" {
+  set_time_limit(2m)
+  tab = open_page()
+  hold(tab, "h")
+  expect tab.is_visible("Mark it") and tab.is_disabled("Undo")
 }
