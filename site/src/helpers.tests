@@ -9,8 +9,8 @@ pub const givens = "........o...#..#....o.#...#.o#.#o.o...o.#."
 pub const solution = "o##oo#oooooo##o##o##o####o##o#o#o#o#oooo##"
 pub const ball = Sphere(2)
 
-pub fn open_page(address: Str = "/") -> BrowserTab {
-  tab = open_blank_tab()
+pub fn open_page(address: Str = "/", browser: Str = "tab") -> BrowserTab {
+  tab = open_blank_tab(browser: browser)
   tab.resize(1280, 720)
   tab.set_frame_rate(10)
   tab.visit(address)

@@ -54,10 +54,10 @@ test "left and down turn the shell the other way" {
   expect painted_shell(tab, turn) == givens
 }
 
-// Holds a key down for about two seconds' worth of repeats.
+// The repeats aren't a multiple of three, which would take a panel round to where it began.
 fn hold(tab: BrowserTab, key: Str) {
   tab.key_down(key)
-  for _ in 0..60 { tab.key_repeat(key) }
+  for _ in 0..61 { tab.key_repeat(key) }
   tab.key_up(key)
 }
 
@@ -66,4 +66,19 @@ test "holding H shows one hint, and doesn't give the puzzle away" {
   tab = open_page()
   hold(tab, "h")
   expect tab.is_visible("Mark it") and tab.is_disabled("Undo")
+}
+
+test "wherever the focus is, a key that's held marks just what one press of it does" {
+  set_time_limit(3m)
+  place = each(css(".buttons > :last-child"), css("#panel-0"), css("#clue-1"))
+  letters = commands.map(command => Text(command.keys)).filter(key => key.size == 1 and key != "?")
+  (pressed, held) = (open_page(), open_page(browser: "other"))
+  for key in letters + ["enter", "space"] {
+    pressed.click(css("#clue-0"))
+    held.click(css("#clue-0"))
+    pressed.press_in(place, key)
+    held.focus(place)
+    hold(held, key)
+    expect (key, held.stored(:unsent, "sun-shell")) == (key, pressed.stored(:unsent, "sun-shell"))
+  }
 }
