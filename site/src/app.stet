@@ -19,7 +19,9 @@ view Page() {
 
   <div
     class="app dark star-{play.system.star.name}"
-    on.keydown={if @listener.press(event, keys.commands) is some(order) { keys.obey(order) }}
+    on.keydown={
+      if @listener.press(event, keys.commands) is some(order) { keys.obey(order, event.repeat) }
+    }
   >
     <header>
       <h1>"Windows in the Sun Shell"</h1>

@@ -36,7 +36,7 @@ pub fn show_help(is_open: Bool) { @is_help_open = is_open }
 // How far one press of an arrow turns the shell, in radians.
 pub const arrow_turn = 0.4
 
-pub fn obey(order: Order) {
+pub fn obey(order: Order, is_repeat: Bool) {
   planets = play.system.orbits.size
   match order {
     :left => motion.glide_by(point(0.0, -arrow_turn, 0.0))
@@ -45,7 +45,8 @@ pub fn obey(order: Order) {
     :down => motion.glide_by(point(arrow_turn, 0.0, 0.0))
     :next_planet => motion.show_band((play.chosen_band + 1) % planets)
     :previous_planet => motion.show_band((play.chosen_band + planets - 1) % planets)
-    :hint => motion.press_hint()
+    // A key that's held would follow one hint after another, and give the puzzle away.
+    :hint => if not is_repeat { motion.press_hint() }
     :undo => play.undo()
     :redo => play.redo()
     :help => show_help(true)

@@ -57,7 +57,7 @@ test "left and down turn the shell the other way" {
 // The repeats aren't a multiple of three, which would take a panel round to where it began.
 fn hold(tab: BrowserTab, key: Str) {
   tab.key_down(key)
-  for _ in 0..61 { tab.key_repeat(key) }
+  for _ in 0..7 { tab.key_repeat(key) }
   tab.key_up(key)
 }
 

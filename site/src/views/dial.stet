@@ -87,7 +87,7 @@ view Wedge(panel: Size, number: Int, from: F64, to: F64) {
     on.keydown={
       if event.key != "Enter" and event.key != " " { return }
       event.prevent_default()
-      press(event.shift)
+      if not event.repeat { press(event.shift) }
     }
     on.pointerenter={play.hover(panel)}
     on.pointerleave={play.hover(none)}
