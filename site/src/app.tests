@@ -75,6 +75,14 @@ test "the page fits a phone and a tablet" {
   expect hint.y + hint.height < 780.0
 }
 
+test "the Hint button fits a phone that's 320 pixels wide" {
+  tab = open_page()
+  tab.resize(320, 568)
+  settle()
+  hint = tab.bounding_box("Hint")
+  expect hint.x + hint.width <= 320.0
+}
+
 test "a right click on the globe opens a panel at once" {
   tab = open_page()
 
