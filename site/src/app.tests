@@ -1,9 +1,10 @@
-import test_tabs { css, wait }
+import test_tabs { BrowserTab, css, wait }
 import ./helpers {
   board, camera_of, click_panel, givens, lens_for, open_page, painted_mark, painted_shell,
-  point_at_panel, settle, status,
+  point_at_panel, settle, status, store_marks,
 }
-import ./rules/marks { Mark }
+import ./rules/marks { Mark, spell }
+import ./setter { set_puzzle }
 import ./space/camera { first_turn, spun }
 
 with test_tabs
@@ -81,6 +82,35 @@ test "the Hint button fits a phone that's 320 pixels wide" {
   settle()
   hint = tab.bounding_box("Hint")
   expect hint.x + hint.width <= 320.0
+}
+
+// These are the narrowest phone's, and those on each side of where the styles change.
+const widths = [320, 359, 360, 767, 768, 1055, 1056]
+
+fn expect_to_fit(tab: BrowserTab) {
+  for width in widths {
+    for height in [500, 1200] {
+      tab.resize(width, height)
+      expect (width, height, tab.overflows_horizontally(css("html"))) == (width, height, false)
+      for box in tab.bounding_boxes(css("header button, .desk button, .advice p, dialog")) {
+        expect 0.0 <= box.x and box.x + box.width <= F64(width)
+      }
+    }
+  }
+}
+
+test "nothing is cut off at any width, whatever the page is showing" {
+  set_time_limit(3m)
+  tab = open_page("/?star=dwarf&shell=999998")
+  expect_to_fit(tab)
+  tab.click("Hint")
+  expect_to_fit(tab)
+  store_marks(tab, "dwarf-999998", spell(set_puzzle(:dwarf, 999_998).puzzle.solution))
+  expect tab.is_visible("Build another")
+  expect_to_fit(tab)
+  tab.click("How to play")
+  settle()
+  expect_to_fit(tab)
 }
 
 test "a right click on the globe opens a panel at once" {
