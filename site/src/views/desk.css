@@ -30,3 +30,8 @@
   .buttons button { padding-inline: 0.5rem }
   .buttons > :last-child { min-width: 5.5rem }
 }
+
+/* The narrowest phones have room for the buttons' words, but not for their icons too. */
+@media (width < 22.5rem) {
+  .buttons :global(svg) { display: none }
+}
