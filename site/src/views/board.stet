@@ -24,13 +24,17 @@ live focus = Focus {
 
 live can_mark = play.hovered is some(panel) and not play.game.is_given(panel) and not play.is_solved
 
+// How often the browser has wiped a board, as it does if the GPU is reset.
+var wipes = 0
+
 // The shell is still for most of a game, so it's only painted when something has changed.
 fn keep_painted(canvas: HTMLCanvasElement, lens: Lens) {
-  var painted: (Choice, Camera, F64, List<Look>, Focus)? = none
+  canvas.on_contextrestored(_ => @wipes += 1)
+  var painted: (Choice, Camera, F64, List<Look>, Focus, Int)? = none
   loop {
     _ = await Window.next_frame()
     camera = camera_for(lens, F64(canvas.client_width), F64(canvas.client_height))
-    scene = (play.choice, camera, window.device_pixel_ratio, motion.looks, @focus)
+    scene = (play.choice, camera, window.device_pixel_ratio, motion.looks, @focus, @wipes)
     if painted == scene { continue }
     painted = scene
 
