@@ -1,10 +1,11 @@
 // What the page tells the player about a shell that's under way.
 import ./planets { planet_of }
-import ./rules/clue { Breach, is_plainly_broken, is_shortest_list, layouts }
+import ./rules/clue { Breach, is_plainly_broken, is_shortest_list, layouts, lists_layouts }
+import ./rules/daylight { gives }
 import ./rules/deduce { Step, is_reasoned }
 import ./rules/game { Game, promise }
 import ./rules/hint { Hint }
-import ./rules/marks { Mark }
+import ./rules/marks { Mark, completes }
 
 // The first thing that's plainly wrong. If several bands are, `first_band` goes first.
 pub fn warning(game: Game, first_band: Size) -> Text? {
@@ -82,6 +83,16 @@ pub fn ways_left(game: Game, hint: Hint) -> List<List<Mark>> {
       and step.reason is :layouts(_)
       and is_reasoned(game.puzzle.plan, game.marks, game.puzzle.most_layouts, step) {
     1 <= result.size <= game.puzzle.most_layouts
+  }
+
+  // The player is shown these as the only ways to keep the promise.
+  claim if hint is :step(step) and step.reason is :layouts(index) {
+    spec band = game.puzzle.plan.bands[index]
+    lists_layouts(result, band.under(game.marks), band.clue)
+      and result.all_distinct(way => way)
+      and every way in result {
+        completes(way, band.under(game.marks)) and gives(way, band.clue)
+      }
   }
 
   :step(Step { reason: :layouts(index), .. }) = hint else return []

@@ -33,6 +33,7 @@ pub fn set_puzzle(star: Star, number: Int) -> System {
     :giant => 5
   }
 
+  claim result.puzzle.plan.bands.size == star.planets
   claim result.star == star and result.puzzle.plan.joins == result.sphere.joins
   claim result.orbits.size == result.puzzle.plan.bands.size
   claim every at, band in result.puzzle.plan.bands { band.panels == result.orbits[at].panels }
@@ -78,10 +79,13 @@ const most_alike = 0.9
 
 // Picks each orbit to pass over as much fresh shell as it can.
 fn pick_orbits(sphere: Sphere, star: Star, edit rng: Rng) -> List<Orbit> {
+  claim result.size == star.planets
+
   var candidates = clear_orbits(sphere, star.clearance, edit rng)
   var picked = List<Orbit>(), crossings = List.filled(sphere.panels.size, 0)
   while picked.size < star.planets {
-    best = copy candidates.min_by(orbit => crowding(orbit, crossings)) else break
+    best = copy candidates.min_by(orbit => crowding(orbit, crossings))
+      else panic("there's room for every planet")
     for panel in best.panels { crossings[panel] += 1 }
     candidates.retain(orbit => orbit.axis.dot(best.axis).abs() < most_alike)
     picked.push(best)

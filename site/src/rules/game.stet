@@ -44,7 +44,7 @@ pub fn Game.mark(edit self, panel: Size, mark: Mark) {
   require panel < @marks.size
   claim @puzzle == old @puzzle
   claim @marks
-    == if old @is_given(panel) or old @is_solved() {
+    == if @puzzle.givens[panel] != :undecided or old @marks == @puzzle.solution {
       old @marks
     } else {
       old @marks.with_item_at(panel, mark)
