@@ -95,12 +95,14 @@ pub fn painted_shell(tab: BrowserTab, turn: Turn = first_turn, sphere: Sphere = 
 pub fn status(tab: BrowserTab) -> Text { tab.texts(css(".advice p")).join(" ") }
 
 // The color of the line between two panels.
-pub fn edge_color(tab: BrowserTab, panel: Size, neighbor: Size) -> TestColor {
-  lens = lens_for(panel)
-  between = ball.panels[panel].center.mix(ball.panels[neighbor].center, 0.5).normalize_or_zero()
-  pixel = camera_of(tab, lens).on_screen(between)
+pub fn edge_color(tab: BrowserTab, panel: Size, neighbor: Size, turn: Turn = first_turn, sphere: Sphere = ball) -> TestColor {
+  lens = lens_for(panel, turn, sphere)
+  between = sphere.panels[panel].center.mix(sphere.panels[neighbor].center, 0.5).normalize_or_zero()
+  pixel = camera_of(tab, lens, turn).on_screen(between)
   tab.color_at(board(lens), pixel.x, pixel.y)
 }
+
+pub fn is_azure(color: TestColor) -> Bool { color.r < 110 and color.g > 170 and color.b > 230 }
 
 // Gives each undecided panel its right mark, apart from those that are left out.
 pub fn solve(tab: BrowserTab, leave_out: [Size] = []) {

@@ -1,9 +1,13 @@
 // The larger stars, played on the page. The browser sets its own puzzle, so these tests also show
 // that it gets the one that setter.tests pins.
 import test_tabs { css }
-import ../helpers { click_panel, open_page, painted_shell, settle, status }
+import ../helpers {
+  board, camera_of, click_panel, edge_color, is_azure, open_page, painted_mark, painted_shell,
+  settle, status,
+}
 import ../rules/marks { positions, spell }
 import ../setter { Star, set_puzzle }
+import ../space/camera { front, spun }
 
 with test_tabs
 
@@ -42,4 +46,37 @@ test "a link to each star's last shell shows every planet's promise and band" {
     in_order = band.panels.map(panel => "#panel-{panel}.mark-{system.puzzle.givens[panel].name}")
     expect tab.count(css(in_order.join(" + "))) == 1
   }
+}
+
+test "a drag turns a larger star" {
+  set_time_limit(5m)
+  system = set_puzzle(each(Star.sun, Star.giant), 1)
+  tab = open_page("/?star={system.star.name}&shell=1")
+  tab.point_at(board(:globe), 200.0, 300.0)
+  tab.pointer_down()
+  tab.point_at(board(:globe), 450.0, 200.0)
+  settle()
+  tab.pointer_up()
+  settle()
+  turn = spun(motion.turn_on_arrival(system), camera_of(tab, :globe).spin_for(250.0, -100.0))
+  for panel in 0..system.sphere.panels.size by 5 {
+    expect painted_mark(tab, panel, turn, system.sphere) == system.puzzle.givens[panel]
+  }
+}
+
+test "a larger star's chosen band is outlined just where it meets the other panels" {
+  set_time_limit(5m)
+  system = set_puzzle(each(Star.sun, Star.giant), 1)
+  (sphere, band, turn) = (system.sphere, system.orbits[0].panels, motion.turn_on_arrival(system))
+  tab = open_page("/?star={system.star.name}&shell=1")
+  var outlined = 0
+  for outside, panel in sphere.panels {
+    if band.has(outside) or panel.center.dot(front(turn)) < 0.8 { continue }
+    for neighbor in sphere.joins.neighbors[outside] {
+      expect is_azure(edge_color(tab, outside, neighbor, turn, sphere)) == band.has(neighbor)
+      outlined += Int(band.has(neighbor))
+    }
+  }
+
+  expect outlined >= 6
 }

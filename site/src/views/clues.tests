@@ -1,6 +1,6 @@
 import test_tabs { BrowserTab, TestColor, css, wait }
 import ../helpers {
-  ball, board, camera_of, click_panel, edge_color, open_page, point_at_panel, settle,
+  ball, board, camera_of, click_panel, edge_color, is_azure, open_page, point_at_panel, settle,
 }
 
 with test_tabs
@@ -55,8 +55,6 @@ test "choosing a planet turns its track to the middle of the globe" {
   expect tab.texts(css(".clue[aria-pressed=true] .name")) == ["Clover"]
   expect is_green(tab.color_at(board(:globe), middle.x, middle.y))
 }
-
-fn is_azure(color: TestColor) -> Bool { color.r < 110 and color.g > 170 and color.b > 230 }
 
 // Azure passes over 33, 32, 9 and 36, and not over 34, 35 or 40.
 test "the chosen band is outlined where it meets the other panels" {

@@ -4,18 +4,34 @@ import ../helpers {
 }
 import ../paint/worlds { SkyTime, World, pixel_of, world_at }
 import ../rules/marks { spell }
-import ../setter { set_puzzle }
-import ../space/camera { Camera, first_turn }
+import ../setter { Star, System, set_puzzle }
+import ../space/camera { Camera }
 
 with test_tabs
 
-const system = set_puzzle(:dwarf, 1)
+const first_system = set_puzzle(:dwarf, 1)
+
+fn sky_camera(tab: BrowserTab, system: System, dawn: F64) -> Camera {
+  box = tab.bounding_box(board(:globe))
+  Camera(
+    :globe,
+    motion.turn_on_arrival(system),
+    box.width,
+    box.height,
+    zoom: SkyTime { dawn }.zoom(),
+  )
+}
 
 // How much light the sky has on the way out to a planet, which is at 1.
-fn light_toward(tab: BrowserTab, band: Size, dawn: F64, way: F64 = 1.0) -> Int {
-  box = tab.bounding_box(board(:globe))
-  camera = Camera(:globe, first_turn, box.width, box.height, zoom: SkyTime { dawn }.zoom())
-  world = world_at(SkyTime { dawn }, band, 5)
+fn light_toward(
+  tab: BrowserTab,
+  band: Size,
+  dawn: F64,
+  way: F64 = 1.0,
+  system: System = first_system,
+) -> Int {
+  camera = sky_camera(tab, system, dawn)
+  world = world_at(SkyTime { dawn }, band, system.orbits.size)
   pixel = pixel_of(camera, system, World { ..world, distance: 1.0 + (world.distance - 1.0) * way })
   color = tab.color_at(css(".sky"), pixel.x, pixel.y)
   max(color.r, max(color.g, color.b)) * color.a / 255
@@ -31,6 +47,33 @@ test "the planets are dark until the last panel is marked, and again if that's u
   tab.click("Undo")
   settle()
   for band in 0..5 { expect light_toward(tab, band, 0.0) < 130 }
+}
+
+// The planets that aren't behind the shell.
+fn planets_in_view(tab: BrowserTab, system: System, dawn: F64) -> List<Size> {
+  camera = sky_camera(tab, system, dawn)
+  List.filled_by(system.orbits.size, band => Size(band)).filter(band => {
+    world = world_at(SkyTime { dawn }, band, system.orbits.size)
+    camera.shows(system.orbits[band].point_at(world.angle))
+      or (pixel_of(camera, system, world) - camera.middle).length() > camera.radius + 2.0
+  })
+}
+
+test "a larger star's planets are dark until its shell is solved, and then lit" {
+  set_time_limit(5m)
+  system = set_puzzle(each(Star.sun, Star.giant), 1)
+  tab = open_page("/?star={system.star.name}&shell=1")
+  tab.set_reduced_motion(true)
+  tab.reload()
+  settle()
+  (waiting, woken) = (planets_in_view(tab, system, 0.0), planets_in_view(tab, system, 1.0))
+  expect waiting.size >= 5 and woken.size >= 5
+  for band in waiting { expect light_toward(tab, band, 0.0, system: system) < 130 }
+  store_marks(tab, "{system.star.name}-1", spell(system.puzzle.solution))
+  settle()
+
+  // A lit planet that's over a solid panel has three quarters of its color, and Marl's is just 210.
+  for band in woken { expect light_toward(tab, band, 1.0, system: system) > 155 }
 }
 
 test "a beam reaches Azure, which is over a window, and not Frost, which isn't" {
