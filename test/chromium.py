@@ -17,9 +17,9 @@ class QuietHandler(http.server.SimpleHTTPRequestHandler):
 def serve_site():
     """Serves the site until the script ends, and returns its address."""
     handler = functools.partial(QuietHandler, directory=os.environ["SITE"])
-    server = http.server.ThreadingHTTPServer(("127.0.0.1", int(os.environ["PORT"])), handler)
+    server = http.server.ThreadingHTTPServer(("127.0.0.1", 0), handler)
     threading.Thread(target=server.serve_forever, daemon=True).start()
-    return os.environ["URL"]
+    return f"http://127.0.0.1:{server.server_port}"
 
 
 class Chromium:
