@@ -95,7 +95,13 @@ pub fn painted_shell(tab: BrowserTab, turn: Turn = first_turn, sphere: Sphere = 
 pub fn status(tab: BrowserTab) -> Text { tab.texts(css(".advice p")).join(" ") }
 
 // The color of the line between two panels.
-pub fn edge_color(tab: BrowserTab, panel: Size, neighbor: Size, turn: Turn = first_turn, sphere: Sphere = ball) -> TestColor {
+pub fn edge_color(
+  tab: BrowserTab,
+  panel: Size,
+  neighbor: Size,
+  turn: Turn = first_turn,
+  sphere: Sphere = ball,
+) -> TestColor {
   lens = lens_for(panel, turn, sphere)
   between = sphere.panels[panel].center.mix(sphere.panels[neighbor].center, 0.5).normalize_or_zero()
   pixel = camera_of(tab, lens, turn).on_screen(between)
