@@ -82,3 +82,61 @@ test "wherever the focus is, a key that's held marks just what one press of it d
     expect (key, held.stored(:unsent, "sun-shell")) == (key, pressed.stored(:unsent, "sun-shell"))
   }
 }
+
+fn focused_panel(tab: BrowserTab) -> Text {
+  if tab.count(css(".wedge:focus")) == 0 { return "outside the ring" }
+  name = tab.name_of(css(".wedge:focus")).split(',').list()
+  "{tab.texts(css(".dial .title")).join("")}'s {name[0]},{name[1]}"
+}
+
+fn panel_named(number: Int) -> Text { css(".wedge[aria-label^='Panel {number},']") }
+
+test "N takes the focus along to the next ring, where Enter marks a panel" {
+  tab = open_page()
+  tab.press_in(panel_named(1), "n")
+  expect focused_panel(tab) == "Briar's Panel 1, undecided"
+  tab.press("enter")
+  expect focused_panel(tab) == "Briar's Panel 1, solid"
+  expect status(tab) == "28 panels left to decide."
+  tab.press("n")
+  expect focused_panel(tab) == "Clover's Panel 1, undecided"
+}
+
+test "the focus stays on a panel that both rings have" {
+  tab = open_page()
+  tab.press_in(panel_named(7), "p")
+  expect focused_panel(tab) == "Frost's Panel 5, undecided"
+  tab.press("n")
+  expect focused_panel(tab) == "Azure's Panel 7, undecided"
+}
+
+test "the focus passes over marked and bolted panels" {
+  tab = open_page()
+  tab.click(css("#clue-1"))
+  for number in [1, 2] { tab.click(panel_named(number)) }
+  tab.click(css("#clue-0"))
+  tab.press_in(panel_named(1), "n")
+  expect focused_panel(tab) == "Briar's Panel 4, undecided"
+}
+
+test "a panel that the focus has left is no longer outlined" {
+  tab = open_page()
+  tab.press_in(panel_named(9), "n")
+  tab.press("p")
+  expect tab.name_of(css(".wedge.hovered")) == "Panel 1, undecided"
+  expect focused_panel(tab) == "Azure's Panel 1, undecided"
+}
+
+test "H takes the focus to the hinted panel, and leaves it there once that's marked" {
+  tab = open_page()
+  tab.press_in(panel_named(1), "h")
+  expect focused_panel(tab) == "Clover's Panel 6, undecided" and tab.is_focused(css(".hinted"))
+  tab.press("h")
+  expect focused_panel(tab) == "Clover's Panel 6, solid"
+}
+
+test "N leaves the focus on the Hint button" {
+  tab = open_page()
+  tab.press_in("Hint", "n")
+  expect tab.texts(css(".dial .title")) == ["Briar"] and tab.is_focused("Hint")
+}
