@@ -1,5 +1,8 @@
+import random
 import test_tabs { BrowserTab, css, role, wait }
-import ../helpers { givens, open_page, painted_shell, status }
+import ../helpers { givens, open_page, open_saved, painted_shell, solution, status }
+import ../planets { Planet }
+import ../setter { Star, System, set_puzzle }
 import ../space/camera { first_turn, spun }
 
 with test_tabs
@@ -139,4 +142,64 @@ test "N leaves the focus on the Hint button" {
   tab = open_page()
   tab.press_in("Hint", "n")
   expect tab.texts(css(".dial .title")) == ["Briar"] and tab.is_focused("Hint")
+}
+
+fn wedge(panel: Size, state: Str = "") -> Text { css("#panel-{panel}{state}") }
+
+fn ring_shown(tab: BrowserTab, system: System) -> List<Size> {
+  title = tab.texts(css(".dial .title")).join("")
+  band = Planet.all.find_where(planet => planet.label == title) else panic("a planet is chosen")
+  system.puzzle.plan.bands[band].panels
+}
+
+// Presses each key, starting from a panel of the first ring, and says where the focus must be.
+fn expect_focus_to_follow(tab: BrowserTab, system: System, start: Int, keys: [Str]) {
+  var focused = ring_shown(tab, system)[start]
+  tab.focus(wedge(focused))
+  for key in keys {
+    tab.press(key)
+    ring = ring_shown(tab, system)
+    hinted = ring.first_where(panel => key == "h" and tab.count(wedge(panel, ".hinted")) == 1)
+    if hinted is some(panel) {
+      focused = panel
+    } else if not ring.has(focused) {
+      focused = ring.first_where(it => tab.count(wedge(it, ".mark-undecided")) == 1) else ring[0]
+    }
+
+    expect (key, tab.count(wedge(focused, ":focus.hovered"))) == (key, 1)
+    expect tab.count(css(".wedge.hovered")) == 1
+  }
+}
+
+// Enter makes mistakes, whose hints may be about a panel that isn't on the ring.
+const ring_keys: [Str] = ["n", "n", "p", "p", "h", "h", "h", "enter", "ctrl+z", "left"]
+
+test "whatever keys are pressed in the ring, the right panel has the focus and the only outline" {
+  set_time_limit(4m)
+  star = each(Star.dwarf, :sun, :giant)
+  var rng = random.new(Int(star) + 1)
+  tab = open_page("/?star={star.name}&shell=1")
+  keys = List.filled_by(40, _ => ring_keys[rng.below(ring_keys.size)])
+  expect_focus_to_follow(tab, set_puzzle(star, 1), rng.below(10), keys)
+}
+
+test "so it has on rings with nothing left to decide, and once the shell is solved" {
+  set_time_limit(2m)
+  tab = open_saved(solution[..33] + "." + solution[34..])
+  keys = "n n n n n h h p p h p p p".split(' ').list()
+  expect_focus_to_follow(tab, set_puzzle(:dwarf, 1), 3, keys)
+  expect tab.is_visible("Build another")
+}
+
+test "no key for a planet or a hint moves a focus that's outside the ring" {
+  set_time_limit(2m)
+  tab = open_page()
+  for place in [css("body"), css("#clue-1"), css(".buttons > :last-child"), css(".help-button")] {
+    if place != css("body") { tab.focus(place) }
+    for key in ["n", "h", "p", "h"] {
+      tab.press(key)
+      expect focused_panel(tab) == "outside the ring" and tab.count(css(".wedge.hovered")) == 0
+      expect place == css("body") or tab.is_focused(place)
+    }
+  }
 }
