@@ -138,6 +138,17 @@ test "H takes the focus to the hinted panel, and leaves it there once that's mar
   expect focused_panel(tab) == "Clover's Panel 6, solid"
 }
 
+test "a hint that's off the ring doesn't draw the focus, even when P brings it into view" {
+  tab = open_page()
+  tab.press_in(panel_named(9), "enter")
+  for key in ["n", "h"] { tab.press(key) }
+  expect status(tab) == "This panel is marked wrongly."
+  expect focused_panel(tab) == "Briar's Panel 1, undecided"
+  tab.press("p")
+  expect tab.name_of(css(".hinted")) == "Panel 9, solid"
+  expect focused_panel(tab) == "Azure's Panel 1, undecided"
+}
+
 test "N leaves the focus on the Hint button" {
   tab = open_page()
   tab.press_in("Hint", "n")

@@ -6,6 +6,7 @@ import ../rules/game { Game }
 import ../rules/hint { Hint, hint_for }
 import ../rules/marks { Mark }
 import ../setter { Star, set_puzzle }
+import ./focus
 
 // Only `:unsent` outlasts a crash. A save that an older build left in `:local` is its first value.
 live older_save = storage.slot("sun-shell", Progress())
@@ -31,10 +32,14 @@ fn clear_remarks() {
 // The band that's outlined on the shell.
 pub var chosen_band: Size = 0
 
-// The panel that's under the pointer.
+// The panel that's under the pointer, or that has the focus.
 pub var hovered: Size? = none
 
-pub fn choose_band(band: Size) { @chosen_band = band }
+pub fn choose_band(band: Size, hinted: Size? = none) {
+  @chosen_band = band
+  focus.carry_to(@game.puzzle.plan.bands[band].panels, @game.marks, hinted)
+}
+
 pub fn hover(panel: Size?) { @hovered = panel }
 
 // A click takes a panel from undecided to solid, to open and back again. A right click goes the
@@ -61,7 +66,7 @@ pub fn ask_for_hint() {
   found = hint_for(@game) else return
   @hint = found
   @has_tried_bolted = false
-  @chosen_band = found.band() else @chosen_band
+  choose_band(found.band() else @chosen_band, hinted: found.panel())
 }
 
 // Takes the hint's step, or clears its mistake.
