@@ -1,7 +1,7 @@
 import json
 import random
-import test_tabs { BrowserTab, css }
-import ../helpers { givens, open_page, store_marks }
+import test_tabs { BrowserTab, css, role }
+import ../helpers { givens, open_page, status, store_marks }
 import ../rules/marks { parse, spell }
 
 with test_tabs
@@ -118,4 +118,30 @@ test "marks that couldn't be saved are kept in the tab, and saved once there's r
   tab.set_storage_full(false)
   tab.click(css("#panel-9"))
   expect saved_marks(tab) == "o" + givens[1..9] + "o" + givens[10..]
+}
+
+test "a tab whose save failed saves again, though another tab has saved meanwhile" {
+  set_time_limit(2m)
+  tab = open_page()
+  tab.click(css("#panel-0"))
+  tab.set_storage_full(true)
+  tab.click(css("#panel-9"))
+  expect tab.count(role(:alert)) == 1
+  tab.set_storage_full(false)
+
+  other = open_page("/?star=sun&shell=1")
+  for _ in 0..2 { other.press("h") }
+  one_mark_made = status(other)
+  expect one_mark_made.ends_with("left to decide.")
+
+  tab.click(css(".wedge[aria-label^='Panel 7,']"))
+  expect tab.count(role(:alert)) == 0
+  tab.reload()
+  for number in [1, 7, 9] {
+    expect tab.count(css("[aria-label^='Panel {number}, solid']")) == 1
+  }
+
+  expect status(tab) == "26 panels left to decide."
+  tab.click("Yellow sun")
+  expect status(tab) == one_mark_made
 }
