@@ -17,9 +17,14 @@ type Event =
   | look_away
   | other_tab(is_heard: Bool)
 
+fn stored_progress(tab: BrowserTab) -> Progress {
+  json.decode<Progress>(tab.stored(:unsent, "sun-shell") else "\{}")
+}
+
+fn dwarf(number: Number) -> Choice { Choice { star: :dwarf, number } }
+
 fn saved_marks(tab: BrowserTab) -> Text {
-  progress = json.decode<Progress>(tab.stored(:unsent, "sun-shell") else "\{}")
-  marks = progress.marks(Choice { star: :dwarf, number: 1 })
+  marks = stored_progress(tab).marks(dwarf(1))
   if marks.is_empty() { givens } else { spell(marks) }
 }
 
@@ -144,4 +149,108 @@ test "a tab whose save failed saves again, though another tab has saved meanwhil
   expect status(tab) == "26 panels left to decide."
   tab.click("Yellow sun")
   expect status(tab) == one_mark_made
+}
+
+// These happen on the first two red dwarfs.
+type Mishap =
+  | mark
+  | change_shell
+  | fill_storage
+  | make_room
+  | other_tab_marks(is_same_shell: Bool, is_heard: Bool)
+  | other_tab_visits(is_heard: Bool)
+
+// One shell's marks in storage, and in this tab. This tab marks `free[0]`, and another the rest.
+data ModelShell { number: Number, free: List<Size>, stored: List<Mark>, in_tab: List<Mark> }
+
+fn model_shell(number: Number) -> ModelShell {
+  puzzle = set_puzzle(:dwarf, number).puzzle
+  free = puzzle.plan.bands[0].panels.filter(panel => puzzle.givens[panel] == :undecided)
+  ModelShell { number, free, stored: puzzle.givens, in_tab: puzzle.givens }
+}
+
+fn compare_saves_with_model(mishaps: [Mishap]) {
+  tab = open_page()
+  var shells = [model_shell(1), model_shell(2)], now = 0, has_room = true, sun: Number = 1
+  for mishap in mishaps {
+    match mishap {
+      :mark => {
+        edit shell = shells[now]
+        panel = shell.free[0]
+        tab.click(css("#panel-{panel}"))
+        shell.in_tab[panel] = Mark.all[(Int(shell.in_tab[panel]) + 1) % 3]
+      }
+      :change_shell => {
+        tab.click(if now == 0 { "Next shell" } else { "Previous shell" })
+        now = 1 - now
+      }
+      :fill_storage | :make_room => {
+        has_room = mishap == :make_room
+        tab.set_storage_full(not has_room)
+        continue
+      }
+      :other_tab_marks(is_same_shell, is_heard) => {
+        edit shell = shells[if is_same_shell { now } else { 1 - now }]
+        panel = shell.free[1..].first_where(it => shell.stored[it] == :undecided) else continue
+        shell.stored[panel] = :solid
+        shell.in_tab = shell.stored
+        var theirs = stored_progress(tab)
+        theirs.keep(dwarf(shell.number), shell.stored)
+        tab.store(:unsent, "sun-shell", json.encode(theirs), is_heard: is_heard)
+        if not is_heard { continue }
+      }
+      :other_tab_visits(is_heard) => {
+        sun += 1
+        var theirs = stored_progress(tab)
+        theirs.visit(Choice { star: :sun, number: sun })
+        tab.store(:unsent, "sun-shell", json.encode(theirs), is_heard: is_heard)
+        continue
+      }
+    }
+
+    if has_room and mishap is :mark | :change_shell {
+      for edit shell in shells { shell.stored = shell.in_tab }
+      expect tab.count(role(:alert)) == 0
+    }
+
+    stored = stored_progress(tab)
+    expect stored.latest_of(:sun).number == sun
+    for shell in shells {
+      opened = Game(set_puzzle(:dwarf, shell.number).puzzle, stored.marks(dwarf(shell.number)))
+      expect spell(opened.marks) == spell(shell.stored)
+    }
+
+    shown = shells[now]
+    expect shown.free.all(it => tab.count(css("#panel-{it}.mark-{shown.in_tab[it].name}")) == 1)
+  }
+}
+
+const by_other_tabs: [Mishap] = [
+  :other_tab_marks(true, true), :other_tab_marks(true, false), :other_tab_marks(false, true),
+  :other_tab_marks(false, false), :other_tab_visits(true), :other_tab_visits(false),
+]
+
+test "once there's room, a move saves every shell, except one that another tab has saved since" {
+  set_time_limit(3m)
+  meanwhile = by_other_tabs[each(0..6)]
+  compare_saves_with_model([
+    :mark,
+    :fill_storage,
+    :mark,
+    :change_shell,
+    :mark,
+    :make_room,
+    meanwhile,
+    :mark,
+    :mark,
+  ])
+}
+
+test "no run of full storage and other tabs' saves loses a mark that should be kept" {
+  set_time_limit(4m)
+  var rng = random.new(each(1..=4))
+  own: [Mishap] = [:mark, :mark, :mark, :change_shell, :fill_storage, :make_room]
+  compare_saves_with_model(List.filled_by(50, _ => {
+    if rng.below(4) == 0 { by_other_tabs[rng.below(6)] } else { own[rng.below(6)] }
+  }))
 }
