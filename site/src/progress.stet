@@ -45,3 +45,47 @@ pub fn Progress.marks(self, choice: Choice) -> List<Mark> {
 pub fn Progress.keep(edit self, choice: Choice, marks: [Mark]) {
   @shells[choice.key()] = spell(marks)
 }
+
+// Makes this tab's changes to the save `base` again, on the `newest` one. Where another tab has
+// changed the same thing, its version wins.
+pub fn Progress.redone_on(self, newest: Progress, base: Progress) -> Progress {
+  // Nothing that another tab has saved is erased.
+  claim every key, marks in newest.shells {
+    if base.shells.get(key) != marks { result.shells.get(key) == marks }
+  }
+
+  // Nor are this tab's unsaved marks, unless another tab has saved that same shell.
+  claim every key, marks in @shells {
+    if base.shells.get(key) != marks
+        and (not newest.shells.has(key) or newest.shells.get(key) == base.shells.get(key)) {
+      result.shells.get(key) == marks
+    }
+  }
+
+  // A shell that this tab hasn't changed is just as it's saved.
+  claim every key: Text {
+    if @shells.get(key) == base.shells.get(key) { result.shells.get(key) == newest.shells.get(key) }
+  }
+
+  Progress {
+    last_star: if newest.last_star == base.last_star { @last_star } else { newest.last_star },
+    numbers: merge(@numbers, newest.numbers, base.numbers),
+    shells: merge(@shells, newest.shells, base.shells),
+  }
+}
+
+fn merge<V: Equal + Copy>(
+  ours: Map<Text, V>,
+  newest: Map<Text, V>,
+  base: Map<Text, V>,
+) -> Map<Text, V> {
+  var merged = newest
+  for key, value in ours {
+    before = base.get(key)
+    if before != value and (not newest.has(key) or newest.get(key) == before) {
+      merged[key] = value
+    }
+  }
+
+  merged
+}

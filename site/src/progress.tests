@@ -53,3 +53,14 @@ test "progress agrees with a plain list of events" (events: List<(Star, FewNumbe
     }
   }
 }
+
+test "unsaved visits are made again on a newer save, except where another tab has been since" {
+  var ours = Progress(), theirs = Progress()
+  ours.visit(Choice { star: :giant, number: 2 })
+  ours.visit(Choice { star: :sun, number: 3 })
+  expect ours.redone_on(Progress(), Progress()) == ours
+
+  theirs.visit(Choice { star: :giant, number: 7 })
+  both = ours.redone_on(theirs, Progress())
+  expect both.latest() == Choice { star: :giant, number: 7 } and both.latest_of(:sun).number == 3
+}

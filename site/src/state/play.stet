@@ -11,12 +11,19 @@ import ./focus
 // Only `:unsent` outlasts a crash. A save that an older build left in `:local` is its first value.
 live older_save = storage.slot("sun-shell", Progress())
 
+// A slot stops following other tabs once its save has failed. So one reads, and another writes.
 live saved =
   storage.slot("sun-shell", @older_save.value, area: :unsent, on.outside_change: catch_up())
 
-pub var choice = Choice.read(router.query("star"), router.query("shell")) else @saved.value.latest()
+live writer = storage.slot("sun-shell", @older_save.value, area: :unsent)
+
+// The save as it was last read, and the same with whatever this tab hasn't yet managed to save.
+var last_read = @saved.value
+var progress = @saved.value
+
+pub var choice = Choice.read(router.query("star"), router.query("shell")) else @progress.latest()
 pub var system = set_puzzle(@choice.star, @choice.number)
-pub var game = Game(@system.puzzle, @saved.value.marks(@choice))
+pub var game = Game(@system.puzzle, @progress.marks(@choice))
 pub live is_solved = @game.is_solved()
 pub live strays = @game.puzzle.plan.joins.strays(@game.marks)
 
@@ -87,21 +94,32 @@ fn move(make_move: fn(edit Game)) {
   @saved.read_again()
   before = @game.marks
   make_move(edit @game)
-  if @game.marks == before { return }
-  clear_remarks()
-  (choice_now, marks) = (@choice, @game.marks)
-  @saved.change(it => it.keep(choice_now, marks))
+  if @game.marks != before {
+    clear_remarks()
+    @progress.keep(@choice, @game.marks)
+  }
+
+  save()
+}
+
+// This replaces the whole save, so `@saved.read_again()` has to come before any change.
+fn save() {
+  if @progress == @last_read and not @writer.has_failed { return }
+  @writer.set(@progress)
+  @saved.read_again()
 }
 
 // Takes up the marks that another tab has made. Undo starts afresh, or it would erase them.
 fn catch_up() {
-  marks = @saved.value.marks(@choice)
+  @progress = @progress.redone_on(@saved.value, @last_read)
+  @last_read = @saved.value
+  marks = @progress.marks(@choice)
   if marks.is_empty() or marks == @game.marks { return }
   @game = Game(@system.puzzle, marks)
   clear_remarks()
 }
 
-pub fn open_star(star: Star) { open(@saved.value.latest_of(star)) }
+pub fn open_star(star: Star) { open(@progress.latest_of(star)) }
 
 // Goes on or back by this many puzzles.
 pub fn step(count: Int) {
@@ -112,7 +130,7 @@ fn open(next: Choice) {
   if next == @choice { return }
   @choice = next
   @system = set_puzzle(next.star, next.number)
-  @game = Game(@system.puzzle, @saved.value.marks(next))
+  @game = Game(@system.puzzle, @progress.marks(next))
   @chosen_band = 0
   @hovered = none
   clear_remarks()
@@ -122,7 +140,8 @@ fn open(next: Choice) {
 task note_visit {
   restart on @choice
 
-  visited = @choice
-  @saved.change(it => it.visit(visited))
-  router.replace("?star={visited.star.name}&shell={visited.number}")
+  @saved.read_again()
+  @progress.visit(@choice)
+  save()
+  router.replace("?star={@choice.star.name}&shell={@choice.number}")
 }

@@ -254,3 +254,33 @@ test "no run of full storage and other tabs' saves loses a mark that should be k
     if rng.below(4) == 0 { by_other_tabs[rng.below(6)] } else { own[rng.below(6)] }
   }))
 }
+
+test "an Undo with nothing to undo still saves the marks on another shell" {
+  set_time_limit(2m)
+  tab = open_page()
+  tab.set_storage_full(true)
+  tab.click(css("#panel-0"))
+  tab.click("Next shell")
+  tab.set_storage_full(false)
+  tab.press("ctrl+z")
+  expect saved_marks(tab) == "#" + givens[1..] and tab.count(role(:alert)) == 0
+}
+
+test "a tab that couldn't save even its visit still follows other tabs, and saves later" {
+  set_time_limit(2m)
+  compare_saves_with_model([
+    :fill_storage, :change_shell, :make_room, :other_tab_marks(true, true), :mark,
+  ])
+}
+
+test "room that's made by clearing the save doesn't cost the marks that weren't in it" {
+  set_time_limit(2m)
+  tab = open_page()
+  tab.click(css("#panel-0"))
+  tab.set_storage_full(true)
+  tab.click(css("#panel-0"))
+  tab.set_storage_full(false)
+  tab.store(:unsent, "sun-shell", none, is_heard: each(true, false))
+  tab.click("Next shell")
+  expect saved_marks(tab) == "o" + givens[1..]
+}
