@@ -1,6 +1,6 @@
 import json
 import random
-import test_tabs { BrowserTab, css, role }
+import test_tabs { BrowserTab, css, role, wait }
 import ../helpers { givens, open_page, status, store_marks }
 import ../rules/marks { parse, spell }
 
@@ -283,4 +283,26 @@ test "room that's made by clearing the save doesn't cost the marks that weren't 
   tab.store(:unsent, "sun-shell", none, is_heard: each(true, false))
   tab.click("Next shell")
   expect saved_marks(tab) == "o" + givens[1..]
+}
+
+const damage_notice = "Your saved marks couldn't be read, so the shells start afresh."
+
+test "a save that can't be read is reported until that's dismissed, and not on the next visit" {
+  set_time_limit(2m)
+  damaged = `{"shells": {"dwarf-2": 7}}`
+  tab = open_page()
+  tab.store(:unsent, "sun-shell", damaged)
+  tab.reload()
+  expect tab.is_visible(damage_notice)
+  tab.click(css("#panel-9"))
+  tab.set_frame_rate(1)
+  wait(1m)
+  expect tab.is_visible(damage_notice) and status(tab) == "28 panels left to decide."
+
+  tab.click("Dismiss")
+  tab.click(css("#panel-0"))
+  expect not tab.is_visible(damage_notice)
+  tab.reload()
+  expect tab.name_of(css("#panel-0")) == "Panel 1, solid" and not tab.is_visible(damage_notice)
+  expect tab.stored(:unsent, "sun-shell.unread") == damaged
 }
