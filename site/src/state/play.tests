@@ -1,6 +1,6 @@
 import json
 import random
-import test_tabs { BrowserTab, css, role, wait }
+import test_tabs { BrowserTab, TabStorageArea, css, role, wait }
 import ../helpers { givens, open_page, status, store_marks }
 import ../rules/marks { parse, spell }
 
@@ -305,4 +305,71 @@ test "a save that can't be read is reported until that's dismissed, and not on t
   tab.reload()
   expect tab.name_of(css("#panel-0")) == "Panel 1, solid" and not tab.is_visible(damage_notice)
   expect tab.stored(:unsent, "sun-shell.unread") == damaged
+}
+
+const unreadable_saves: [Str] = [
+  "",
+  "\{",
+  "[]",
+  `{"shells": {"dwarf-2": 7}}`,
+  `{"last_star": "comet"}`,
+  `{"numbers": {"sun": 0}}`,
+]
+
+// Marks that don't fit their puzzle are ignored, but the rest of that save still opens.
+const readable_saves: [Str] = ["\{}", `{"shells": {"dwarf-1": "##o"}}`, `{"newer_field": 1}`]
+
+test "the notice shows on just the visit that sets a save aside, wherever that was kept" {
+  set_time_limit(4m)
+  area = each(TabStorageArea.unsent, :local)
+  tab = open_page()
+  expect not tab.is_visible(damage_notice)
+  for text in unreadable_saves.list() + readable_saves {
+    is_damaged = unreadable_saves.has(text)
+    tab.store(:unsent, "sun-shell", none)
+    tab.store(area, "sun-shell", text)
+    tab.reload()
+    expect (text, tab.count(damage_notice)) == (text, Int(is_damaged))
+    aside = if area == :local { "sun-shell" } else { "sun-shell.unread" }
+    if is_damaged { expect tab.stored(area, aside) == text }
+    tab.reload()
+    expect (text, tab.count(damage_notice)) == (text, 0)
+  }
+}
+
+test "a save that's damaged during a visit is reported by the move that sets it aside" {
+  set_time_limit(2m)
+  tab = open_page()
+  tab.store(:unsent, "sun-shell", "\{", is_heard: each(true, false))
+  tab.click(css("#panel-0"))
+  expect tab.is_visible(damage_notice) and tab.stored(:unsent, "sun-shell.unread") == "\{"
+  expect saved_marks(tab) == "#" + givens[1..]
+}
+
+test "with no room to set a damaged save aside, it's reported once, and kept until there is" {
+  set_time_limit(2m)
+  tab = open_page()
+  tab.store(:unsent, "sun-shell", "\{")
+  tab.set_storage_full(true)
+  tab.reload()
+  for _ in 0..2 { tab.click(css("#panel-0")) }
+  expect tab.count(damage_notice) == 1 and tab.stored(:unsent, "sun-shell") == "\{"
+  tab.set_storage_full(false)
+  tab.click(css("#panel-0"))
+  expect tab.count(damage_notice) == 1 and tab.stored(:unsent, "sun-shell.unread") == "\{"
+}
+
+test "a damaged save is set aside at once, even if an older build's save stands in for it" {
+  set_time_limit(2m)
+  tab = open_page()
+  tab.store(
+    :local,
+    "sun-shell",
+    `{"numbers":{"dwarf":1},"shells":{"dwarf-1":"o` + givens[1..] + `"}}`,
+  )
+  tab.store(:unsent, "sun-shell", "\{")
+  tab.reload()
+  expect tab.is_visible(damage_notice) and tab.stored(:unsent, "sun-shell.unread") == "\{"
+  tab.reload()
+  expect not tab.is_visible(damage_notice) and tab.name_of(css("#panel-0")) == "Panel 1, open"
 }
