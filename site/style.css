@@ -87,6 +87,11 @@ h1 { margin: 0 auto 0 0; font-size: 1.35rem; font-weight: 500; letter-spacing: 0
 
 figcaption { order: -1; margin: 0; color: var(--faint-ink); font-size: 0.8rem }
 
+/* A notice goes under the planets, where it covers no panel. */
+@media (width >= 66rem) {
+  .toasts { --toasts-inset: auto auto 1rem 1rem }
+}
+
 /* On a tablet, the planets become a row that scrolls sideways above the shell. */
 @media (width < 66rem) {
   .app {

@@ -2,6 +2,7 @@
 import icons { Icon }
 import site
 import widgets/shortcuts
+import widgets/toasts { ToastList }
 import ./state/keys
 import ./state/play
 import ./views/board { Board }
@@ -47,5 +48,6 @@ view Page() {
       </figure>
     </aside>
     if keys.is_help_open { <Help/> }
+    <ToastList/>
   </div>
 }

@@ -1,6 +1,7 @@
 // The puzzle that's on the screen, and what the player has done to it.
 import router
 import storage
+import widgets/toasts
 import ../progress { Choice, Number, Progress }
 import ../rules/game { Game }
 import ../rules/hint { Hint, hint_for }
@@ -15,11 +16,15 @@ live older_save = storage.slot("sun-shell", Progress())
 live saved =
   storage.slot("sun-shell", @older_save.value, area: :unsent, on.outside_change: catch_up())
 
-live writer = storage.slot("sun-shell", @older_save.value, area: :unsent)
+live writer = storage.slot("sun-shell", Progress(), area: :unsent)
 
 // The save as it was last read, and the same with whatever this tab hasn't yet managed to save.
 var last_read = @saved.value
 var progress = @saved.value
+
+// An older build's save only counts until there's one of this build's.
+live is_damaged = @saved.is_unreadable or (@saved.found is none and @older_save.is_unreadable)
+var has_reported_damage = false
 
 pub var choice = Choice.read(router.query("star"), router.query("shell")) else @progress.latest()
 pub var system = set_puzzle(@choice.star, @choice.number)
@@ -104,9 +109,22 @@ fn move(make_move: fn(edit Game)) {
 
 // This replaces the whole save, so `@saved.read_again()` has to come before any change.
 fn save() {
-  if @progress == @last_read and not @writer.has_failed { return }
+  if @is_damaged {
+    report_damage()
+  } else if @progress == @last_read and not @writer.has_failed {
+    return
+  }
+
   @writer.set(@progress)
   @saved.read_again()
+}
+
+// The slot sets the damaged text aside when it saves, which may take many tries if storage is full.
+fn report_damage() {
+  if @has_reported_damage { return }
+  @has_reported_damage = true
+  text = "Your saved marks couldn't be read, so the shells start afresh."
+  toasts.show(text, kind: :warning, duration: 0s)
 }
 
 // Takes up the marks that another tab has made. Undo starts afresh, or it would erase them.

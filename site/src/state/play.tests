@@ -287,6 +287,8 @@ test "room that's made by clearing the save doesn't cost the marks that weren't 
 
 const damage_notice = "Your saved marks couldn't be read, so the shells start afresh."
 
+fn damage_notices(tab: BrowserTab) -> Int { tab.count(css(".toast", showing: damage_notice)) }
+
 test "a save that can't be read is reported until that's dismissed, and not on the next visit" {
   set_time_limit(2m)
   damaged = `{"shells": {"dwarf-2": 7}}`
@@ -325,15 +327,15 @@ test "the notice shows on just the visit that sets a save aside, wherever that w
   tab = open_page()
   expect not tab.is_visible(damage_notice)
   for text in unreadable_saves.list() + readable_saves {
-    is_damaged = unreadable_saves.has(text)
-    tab.store(:unsent, "sun-shell", none)
+    is_unreadable = unreadable_saves.has(text)
+    for key in tab.stored_keys(:unsent) { tab.store(:unsent, key, none) }
     tab.store(area, "sun-shell", text)
     tab.reload()
-    expect (text, tab.count(damage_notice)) == (text, Int(is_damaged))
+    expect (text, damage_notices(tab)) == (text, Int(is_unreadable))
     aside = if area == :local { "sun-shell" } else { "sun-shell.unread" }
-    if is_damaged { expect tab.stored(area, aside) == text }
+    if is_unreadable { expect tab.stored(area, aside) == text }
     tab.reload()
-    expect (text, tab.count(damage_notice)) == (text, 0)
+    expect (text, damage_notices(tab)) == (text, 0)
   }
 }
 
@@ -353,10 +355,10 @@ test "with no room to set a damaged save aside, it's reported once, and kept unt
   tab.set_storage_full(true)
   tab.reload()
   for _ in 0..2 { tab.click(css("#panel-0")) }
-  expect tab.count(damage_notice) == 1 and tab.stored(:unsent, "sun-shell") == "\{"
+  expect damage_notices(tab) == 1 and tab.stored(:unsent, "sun-shell") == "\{"
   tab.set_storage_full(false)
   tab.click(css("#panel-0"))
-  expect tab.count(damage_notice) == 1 and tab.stored(:unsent, "sun-shell.unread") == "\{"
+  expect damage_notices(tab) == 1 and tab.stored(:unsent, "sun-shell.unread") == "\{"
 }
 
 test "a damaged save is set aside at once, even if an older build's save stands in for it" {
