@@ -35,10 +35,12 @@ pub live strays = @game.puzzle.plan.joins.strays(@game.marks)
 // The page's remarks on what the player did, which go when the shell changes.
 pub var hint: Hint? = none
 pub var has_tried_bolted = false
+pub var has_started_over = false
 
 fn clear_remarks() {
   @hint = none
   @has_tried_bolted = false
+  @has_started_over = false
 }
 
 // The band that's outlined on the shell.
@@ -76,8 +78,8 @@ pub fn cycle(panel: Size, is_backward: Bool) {
 
 pub fn ask_for_hint() {
   found = hint_for(@game) else return
+  clear_remarks()
   @hint = found
-  @has_tried_bolted = false
   choose_band(found.band() else @chosen_band, hinted: found.panel())
 }
 
@@ -92,19 +94,25 @@ pub fn follow_hint() {
 
 pub fn undo() { move(game => game.undo()) }
 pub fn redo() { move(game => game.redo()) }
-pub fn start_over() { move(game => game.start_over()) }
+
+pub fn start_over() {
+  if move(game => game.start_over()) { @has_started_over = true }
+}
 
 // The whole shell is saved, so a move starts from the newest save, even if this tab missed it.
-fn move(make_move: fn(edit Game)) {
+// Returns whether the move changed any mark.
+fn move(make_move: fn(edit Game)) -> ignorable Bool {
   @saved.read_again()
   before = @game.marks
   make_move(edit @game)
-  if @game.marks != before {
+  has_changed = @game.marks != before
+  if has_changed {
     clear_remarks()
     @progress.keep(@choice, @game.marks)
   }
 
   save()
+  has_changed
 }
 
 // This replaces the whole save, so `@saved.read_again()` has to come before any change.

@@ -58,6 +58,8 @@ view Advice() {
     <Explanation hint={hint}/>
   } else if advice.warning(play.game, play.chosen_band) is some(warning) {
     <p class="alarm">{warning}</p>
+  } else if play.has_started_over {
+    <p>"Started over. Undo brings your marks back."</p>
   } else if not play.has_tried_bolted {
     <p>{advice.progress(play.game)}</p>
   }

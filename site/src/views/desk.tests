@@ -1,4 +1,4 @@
-import test_tabs { css, wait }
+import test_tabs { BrowserTab, css, wait }
 import ../helpers {
   ball, board, camera_of, click_panel, edge_color, givens, open_page, open_saved, painted_mark,
   painted_shell, settle, solution, solve, status, store_marks,
@@ -26,6 +26,55 @@ test "Undo and Redo go through the marks, and Start over can be undone too" {
   tab.click("Undo")
   settle()
   expect (painted_mark(tab, 9), painted_mark(tab, 33)) == (:open, :solid)
+}
+
+const started_over = "Started over. Undo brings your marks back."
+
+fn open_started_over() -> BrowserTab {
+  tab = open_page()
+  for panel in [9, 33] { tab.click(css("#panel-{panel}")) }
+  tab.click("Start over")
+  expect status(tab) == started_over
+  tab
+}
+
+test "Start over says that Undo brings the marks back, and it does" {
+  tab = open_started_over()
+  tab.click("Undo")
+  expect status(tab) == "27 panels left to decide."
+  expect tab.count(css("#panel-9.mark-solid, #panel-33.mark-solid")) == 2
+  tab.click("Redo")
+  expect status(tab).starts_with("Choose a planet")
+}
+
+test "that line goes with a mark, a hint, another shell or another tab's mark" {
+  set_time_limit(2m)
+  tab = open_started_over()
+  match each("mark", "hint", "shell", "tab") {
+    "mark" => tab.click(css("#panel-9"))
+    "hint" => tab.click("Hint")
+    "shell" => for button in ["Next shell", "Previous shell"] { tab.click(button) }
+    else => store_marks(tab, "dwarf-1", "o" + givens[1..])
+  }
+
+  expect not tab.is_visible(started_over)
+}
+
+test "that line stays through a bolted panel, an idle Redo, a turn and a change of planet" {
+  tab = open_started_over()
+  tab.focus(css("#panel-32"))
+  for key in ["enter", "ctrl+shift+z", "left", "n"] {
+    tab.press(key)
+    expect tab.is_visible(started_over)
+  }
+}
+
+test "Start over promises no Undo if another tab has already cleared the shell" {
+  tab = open_page()
+  tab.click(css("#panel-9"))
+  store_marks(tab, "dwarf-1", givens, is_heard: false)
+  tab.click("Start over")
+  expect tab.is_disabled("Undo") and status(tab).starts_with("Choose a planet")
 }
 
 test "a click on a bolted panel is explained, until the next mark" {
