@@ -102,6 +102,16 @@ test "so is the first move after a save that the tab missed" {
   compare_with_model([:press(false), :press(false), :undo, :other_tab(false), move, :undo])
 }
 
+test "a move is saved even if it takes back just the mark that the tab missed" {
+  tab = open_page()
+  tab.click(css("#panel-0"))
+  var theirs = stored_progress(tab)
+  theirs.keep(dwarf(1), parse("o" + givens[1..]))
+  tab.store(:unsent, "sun-shell", json.encode(theirs), is_heard: false)
+  tab.right_click(css("#panel-0"))
+  expect saved_marks(tab) == "#" + givens[1..]
+}
+
 test "a hint about a mistake that another tab has mended clears nothing" {
   tab = open_page()
   tab.click(css("#panel-0"))
