@@ -8,11 +8,18 @@ import ../space/camera { Camera }
 import ../space/orbit { Orbit }
 import ../space/point { Point, on_shell }
 import ../space/sphere { Sphere }
-import ./colors { alarm, night, white }
+import ./colors { alarm, caution, night, white }
 import ./strokes { Pen, fill, stroke, trace_circle }
 
 // What's being pointed out to the player.
-pub data Focus { band: Size, hovered: Size? = none, hinted: Size? = none, faulty: List<Size> = [] }
+pub data Focus {
+  band: Size?,
+  hovered: Size? = none,
+  hinted: Size? = none,
+  faulty: List<Size> = [],
+  // The solid panels that a window at the hinted one would cut off.
+  at_risk: List<Size> = [],
+}
 
 pub fn paint_bands(pen: Pen, camera: Camera, system: System, focus: Focus) {
   // Lines are thinner on a small canvas.
@@ -22,12 +29,15 @@ pub fn paint_bands(pen: Pen, camera: Camera, system: System, focus: Focus) {
   pen.clip()
   paint_other_tracks(pen, camera, system, focus, weight)
 
-  (orbit, color) = (system.orbits[focus.band], planet_of(focus.band).color)
-  trace_border(pen, camera, system.sphere, orbit.panels)
-  stroke_with_edge(pen, color, weight * 4.0)
-  trace_track(pen, camera, orbit)
-  stroke_with_edge(pen, color, weight * 2.2)
+  if focus.band is some(band) {
+    (orbit, color) = (system.orbits[band], planet_of(band).color)
+    trace_border(pen, camera, system.sphere, orbit.panels)
+    stroke_with_edge(pen, color, weight * 4.0)
+    trace_track(pen, camera, orbit)
+    stroke_with_edge(pen, color, weight * 2.2)
+  }
 
+  paint_at_risk(pen, camera, system.sphere, focus.at_risk, weight)
   trace_border(pen, camera, system.sphere, focus.faulty)
   stroke_with_edge(pen, alarm.css(), weight * 5.0)
   if focus.hovered is some(panel) {
@@ -50,6 +60,17 @@ fn paint_other_tracks(pen: Pen, camera: Camera, system: System, focus: Focus, we
   }
 
   pen.global_alpha = 1.0
+}
+
+// Dashes on a dark line show beside any star's light, and differ from a warning by more than color.
+fn paint_at_risk(pen: Pen, camera: Camera, sphere: Sphere, panels: [Size], weight: F64) {
+  trace_border(pen, camera, sphere, panels)
+  stroke(pen, night.css(), weight * 9.0)
+  pen.save()
+  pen.line_cap = :butt
+  pen.set_line_dash([weight * 10.0, weight * 5.0])
+  stroke(pen, caution.css(), weight * 5.0)
+  pen.restore()
 }
 
 // A hint's panel gets a heavy outline and a question mark.

@@ -16,6 +16,7 @@ pub const night = rgb(5.0, 7.0, 16.0)
 pub const metal = rgb(17.0, 21.0, 36.0)
 pub const glass = rgb(78.0, 96.0, 150.0)
 pub const alarm = rgb(255.0, 72.0, 88.0)
+pub const caution = rgb(255.0, 240.0, 40.0)
 
 // A star is `core` in the middle, and fades through `body` to `limb` at its edge.
 pub data Starlight { core: Color, body: Color, limb: Color }

@@ -3,7 +3,7 @@ import ./clue { Breach, has_breach }
 import ./daylight { gives }
 import ./deduce { Reason, Step, is_reasoned, next_steps }
 import ./game { Game }
-import ./marks { Mark, completes, keeps }
+import ./marks { Mark, completes, keeps, with_mark }
 import ./plan { Band, Plan }
 
 pub type Hint = mistake(panel: Size) | step(Step)
@@ -78,6 +78,23 @@ pub fn Hint.panel(self) -> Size {
     :mistake(panel) => panel
     :step(step) => step.panel
   }
+}
+
+// The solid panels that would be cut off, if the hint is that a window would cut the shell in two.
+pub fn Hint.cut_off(self, game: Game) -> List<Size> {
+  spec joins = game.puzzle.plan.joins
+  claim every panel in result { game.marks[panel] == :solid }
+  claim if self is :step(step)
+      and is_reasoned(game.puzzle.plan, game.marks, game.puzzle.most_layouts, step) {
+    result.is_empty() == (step.reason != :split or step.mark != :solid)
+  }
+
+  claim if self is :step(step) and not result.is_empty() {
+    result == joins.strays(game.marks.with_item_at(step.panel, :open))
+  }
+
+  :step(Step { panel, mark: :solid, reason: :split }) = self else return []
+  game.puzzle.plan.joins.strays(with_mark(game.marks, panel, :open))
 }
 
 // The band whose clue the hint rests on.

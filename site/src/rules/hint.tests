@@ -23,3 +23,12 @@ test "there's a hint until the end, in whatever order the player has found panel
 
   expect game.is_solved()
 }
+
+test "only a hint that a window would cut the shell has panels that would be cut off" {
+  game = Game(set_puzzle(:dwarf, 6).puzzle, parse("o.#.#.o.#.o.oo#oo.o......#o#..o..o.##....."))
+  bridge = Step { panel: 28, mark: :solid, reason: :split }
+  expect hint_for(game) == :step(bridge) and Hint.step(bridge).cut_off(game) == [2]
+  expect Hint.step(Step { ..bridge, reason: :layouts(1) }).cut_off(game).is_empty()
+  expect Hint.step(Step { ..bridge, mark: :open }).cut_off(game).is_empty()
+  expect Hint.mistake(28).cut_off(game).is_empty()
+}

@@ -15,11 +15,14 @@ fn panel_under(lens: Lens, event: PointerEvent) -> Size? {
   play.system.sphere.panel_at(try camera.point_under(Vec2 { x: event.x, y: event.y }))
 }
 
+live at_risk: List<Size> = play.hint?.cut_off(play.game) else []
+
 live focus = Focus {
-  band: play.chosen_band,
+  band: if @at_risk.is_empty() { play.chosen_band } else { none },
   hovered: play.hovered,
   hinted: play.hint?.panel(),
   faulty: play.strays,
+  at_risk: @at_risk,
 }
 
 live can_mark = play.hovered is some(panel) and not play.game.is_given(panel) and not play.is_solved
