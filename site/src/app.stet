@@ -8,7 +8,7 @@ import ./state/play
 import ./views/board { Board }
 import ./views/clues { Clues }
 import ./views/desk { Desk }
-import ./views/dial { Dial }
+import ./views/dial { Dial, DialCaption }
 import ./views/help { Help }
 import ./views/picker { Picker }
 import ./views/sky { Sky }
@@ -40,7 +40,7 @@ view Page() {
     <aside class="instruments">
       <figure>
         <Dial/>
-        <figcaption>"The whole band. Dots are crossings."</figcaption>
+        <DialCaption/>
       </figure>
       <figure>
         <Board lens={:map} label="A flat map of the far side"/>

@@ -14,3 +14,13 @@ pub table Planet | label: Str | color: Literal {
 }
 
 pub fn planet_of(band: Size) -> Planet { Planet.all[band] }
+
+// Lists these bands' planets in words.
+pub fn names_of(bands: [Size]) -> Text {
+  names = bands.map(band => planet_of(band).label)
+  if names.size <= 2 { return names.join(" and ") }
+  "{names[..names.size - 1].join(", ")} and {names[names.size - 1]}"
+}
+
+expect names_of([2]) == "Clover" and names_of([2, 3]) == "Clover and Dusk"
+expect names_of([0, 2, 3, 10]) == "Azure, Clover, Dusk and Neve"

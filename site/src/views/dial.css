@@ -27,3 +27,6 @@ tspan { fill: var(--ink); font-size: 13px; font-weight: 700 }
 
 .mark-solid .bolt { fill: #8390b6 }
 .mark-open .bolt { fill: #3a2c22 }
+
+/* A caption that wrapped would otherwise move the ring out from under the pointer. */
+.caption { height: 1lh; pointer-events: none }

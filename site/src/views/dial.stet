@@ -1,7 +1,7 @@
 // The chosen planet's band, laid out as the closed ring that it is. Its panels are buttons, so the
 // whole puzzle can be played from the keyboard.
 import math { tau }
-import ../planets { planet_of }
+import ../planets { names_of, planet_of }
 import ../rules/daylight { longest_stretch }
 import ../state/motion
 import ../state/play
@@ -25,11 +25,44 @@ fn wedge_outline(from: F64, to: F64) -> Text {
   "{arc("M", from, to, outer_radius)} {arc("L", to, from, inner_radius)} Z"
 }
 
+// The ways of picking out a panel of the ring. `play.hovered` won't do for the caption, since the
+// globe sets it too, and it forgets the focus when the pointer leaves.
+type Way = pointer | focus
+
+// The panel that each way has picked out, with the latest last.
+var picked: List<(Way, Size)> = []
+
+fn pick(way: Way, panel: Size?) {
+  play.hover(panel)
+  @picked.retain(((other, _)) => other != way)
+  if panel is some(at) { @picked.push((way, at)) }
+}
+
+pub view DialCaption() {
+  live crossing: List<Size> = if @picked.last() is some((_, panel)) { crossings(panel) } else { [] }
+
+  <figcaption class="caption">
+    if @crossing.is_empty() {
+      "The whole band. Dots are crossings."
+    } else {
+      "Crossed by {names_of(@crossing)}."
+    }
+  </figcaption>
+}
+
 pub view Dial() {
   live planet = planet_of(play.chosen_band)
   live band = play.game.puzzle.plan.bands[play.chosen_band]
   live share = 1.0 / F64(@band.panels.size)
   live dark = longest_stretch(@band.ring(play.game.marks))
+
+  // A panel that leaves the ring is never told that the pointer or the focus has gone.
+  task forget_lost_panels {
+    restart on @band
+
+    panels = @band.panels
+    @picked.retain(((_, panel)) => panels.has(panel))
+  }
 
   <svg
     class="dial"
@@ -89,10 +122,10 @@ view Wedge(panel: Size, number: Int, from: F64, to: F64) {
       event.prevent_default()
       if not event.repeat { press(event.shift) }
     }
-    on.pointerenter={play.hover(panel)}
-    on.pointerleave={play.hover(none)}
-    on.focus={play.hover(panel)}
-    on.blur={play.hover(none)}
+    on.pointerenter={pick(:pointer, panel)}
+    on.pointerleave={pick(:pointer, none)}
+    on.focus={pick(:focus, panel)}
+    on.blur={pick(:focus, none)}
   >
     <path d={wedge_outline(from + 0.003, to - 0.003)}/>
     if @is_given {

@@ -49,3 +49,39 @@ test "marking a panel that's on the far side brings it to the front" {
   tab.point_at(board(:globe), middle.x, middle.y)
   expect tab.attribute(css(".wedge.hovered"), "id") == "panel-13"
 }
+
+const usual_caption = "The whole band. Dots are crossings."
+
+fn caption(tab: BrowserTab) -> Text { tab.texts(css("figure:has(.dial) figcaption")).join("") }
+
+test "the caption names the planets that cross the ring panel with the focus or the pointer" {
+  tab = open_page()
+  expect caption(tab) == usual_caption
+  tab.focus(css("[aria-label^='Panel 3,']"))
+  expect caption(tab) == "Crossed by Clover and Dusk."
+
+  // The pointer takes over, even on a panel with no dots, and then hands back to the focus.
+  tab.hover(wedge(13))
+  expect caption(tab) == "Crossed by Frost."
+  tab.hover(wedge(0))
+  expect caption(tab) == usual_caption
+  tab.hover(board(:globe))
+  expect caption(tab) == "Crossed by Clover and Dusk."
+  tab.focus("Hint")
+  expect caption(tab) == usual_caption
+}
+
+test "the caption follows the ring when the planet changes" {
+  tab = open_page()
+  tab.press_in(css("[aria-label^='Panel 3,']"), "p")
+  tab.press_in(wedge(13), "n")
+  expect caption(tab) == "Crossed by Frost."
+
+  tab.focus("Hint")
+  tab.hover(wedge(37))
+  expect caption(tab) == "Crossed by Clover and Dusk."
+  tab.press("n")
+  tab.hover(css("h1"))
+  tab.press("p")
+  expect caption(tab) == usual_caption
+}
