@@ -1,6 +1,7 @@
 // Plays the page as a person would, and reads the panels back from the canvases' pixels.
-import test_tabs { BrowserTab, TestColor, css, open_blank_tab, wait }
+import test_tabs { BrowserTab, TestColor, css, open_blank_tab, role, wait }
 import ./rules/marks { Mark }
+import ./setter { set_puzzle }
 import ./space/camera { Camera, Lens, Pixel, Turn, first_turn }
 import ./space/sphere { Sphere }
 
@@ -119,7 +120,31 @@ pub fn solve(tab: BrowserTab, leave_out: [Size] = []) {
   }
 }
 
-// Saves one shell's marks, as another tab would. A tab that's frozen or busy doesn't hear of it.
+// Gives a red dwarf's panels their right marks by way of the ring, whatever they have now.
+pub fn finish(tab: BrowserTab, number: Int = 1, leave_out: [Size] = []) {
+  puzzle = set_puzzle(:dwarf, number).puzzle
+  var done = leave_out.list()
+  for index, band in puzzle.plan.bands {
+    waiting =
+      band.panels.filter(panel => puzzle.givens[panel] == :undecided and not done.has(panel))
+    if not waiting.is_empty() { tab.click(css("#clue-{index}")) }
+    for panel in waiting {
+      wanted = puzzle.solution[panel]
+      while tab.count(css("#panel-{panel}.mark-{wanted.name}")) == 0 {
+        tab.press_in(css("#panel-{panel}"), if wanted == :solid { "enter" } else { "shift+enter" })
+      }
+    }
+
+    done.extend(waiting)
+  }
+}
+
+// What's said of the hints under a finished globe.
+pub fn verdict(tab: BrowserTab) -> Text { tab.texts(css(".desk .verdict")).join("") }
+
+pub fn has_tick(tab: BrowserTab) -> Bool { tab.count(role(:img, "Solved")) == 1 }
+
+// Saves one shell's marks, as an older build's tab would. A frozen tab doesn't hear of it.
 pub fn store_marks(tab: BrowserTab, shell: Str, marks: Str, is_heard: Bool = true) {
   tab.store(:unsent, "sun-shell", "\{\"shells\": \{\"{shell}\": \"{marks}\"}}", is_heard: is_heard)
 }

@@ -1,6 +1,9 @@
 // Which puzzle is meant, and what's remembered from one visit to the next.
 import json { Json }
-import ./rules/marks { Mark, parse, spell }
+import ./entry { Entry, remembers }
+import ./rules/game { Game }
+import ./rules/marks { Mark, fits, keeps, parse, spell }
+import ./rules/puzzle { Puzzle }
 import ./setter { Star }
 
 pub const last_number = 999_999
@@ -21,6 +24,16 @@ pub type Progress {
   numbers: Map<Text, Number> = Map(),
   // The marks on each puzzle that has been touched, so that none is lost by looking at another.
   shells: Map<Text, Text> = Map(),
+  // The logbook, by the same keys. A shell that has marks but no entry is from an older build.
+  entries: Map<Text, Entry> = Map(),
+}
+  // Nothing that a tab does forgets a solve or a hint.
+  claim every method { remembers_all(self, old self) }
+
+spec fn remembers_all(later: Progress, progress: Progress) -> Bool {
+  every key, entry in progress.entries {
+    later.entries.get(key) is some(kept) and remembers(kept, entry)
+  }
 }
 
 pub Progress is Json
@@ -42,12 +55,83 @@ pub fn Progress.marks(self, choice: Choice) -> List<Mark> {
   parse(@shells.get(choice.key()) else "")
 }
 
-pub fn Progress.keep(edit self, choice: Choice, marks: [Mark]) {
-  @shells[choice.key()] = spell(marks)
+fn Progress.keep(edit self, choice: Choice, marks: [Mark]) { @shells[choice.key()] = spell(marks) }
+
+// The shell's entry, once its saved marks have been checked against its puzzle.
+pub fn Progress.entry_for(self, choice: Choice, puzzle: Puzzle) -> Entry {
+  spec written = @entries.get(choice.key())
+  claim result.is_solved == (written?.is_solved == true or @marks(choice) == puzzle.solution)
+  claim if written is some(entry) {
+    result.hints == entry.hints
+  } else {
+    result.hints == if keeps(@marks(choice), puzzle.givens) { none } else { some(0) }
+  }
+
+  marks = @marks(choice)
+  entry = @entries.get(choice.key())
+    else Entry { hints: if fits(marks, puzzle.givens) { none } else { 0 } }
+  Entry {
+    ..entry,
+    givens: spell(puzzle.givens),
+    is_solved: entry.is_solved or marks == puzzle.solution,
+  }
+}
+
+// Writes down what a shell's saved marks show, which lasts even if they're then replaced.
+pub fn Progress.check(edit self, choice: Choice, puzzle: Puzzle) {
+  claim @shells == old @shells
+  claim changes_only(choice, self, old self)
+  claim @entry_for(choice, puzzle) == old @entry_for(choice, puzzle)
+
+  if @shells.has(choice.key()) { @entries[choice.key()] = @entry_for(choice, puzzle) }
+}
+
+// Keeps the game as a move has left it.
+pub fn Progress.record(edit self, choice: Choice, game: Game) {
+  spec before = old @entry_for(choice, game.puzzle)
+  claim changes_only(choice, self, old self)
+  claim @shells.get(choice.key()) == spell(game.marks)
+  claim @entries.get(choice.key()) is some(entry)
+    and entry.is_solved == (before.is_solved or game.puzzle.plan.is_solution(game.marks))
+    and entry.hints == before.hints
+
+  var entry = @entry_for(choice, game.puzzle)
+  if game.is_solved() { entry.is_solved = true }
+  @entries[choice.key()] = entry
+  @keep(choice, game.marks)
+}
+
+pub fn Progress.count_hint(edit self, choice: Choice, puzzle: Puzzle) {
+  spec before = old @entry_for(choice, puzzle)
+  claim @shells == old @shells
+  claim changes_only(choice, self, old self)
+  claim @entries.get(choice.key()) is some(entry)
+    and entry.is_solved == before.is_solved
+    and if before.hints is some(count) {
+      entry.hints is some(now) and now == count + Int(not before.is_solved)
+    } else {
+      entry.hints is none
+    }
+
+  // A shell on which a hint came first can't be said to have been solved without any.
+  claim before.is_solved or @entry_for(choice, puzzle).hints != 0
+
+  var entry = @entry_for(choice, puzzle)
+  if not entry.is_solved { entry.hints = entry.hints.map(count => count + 1) }
+  @entries[choice.key()] = entry
+}
+
+spec fn changes_only(choice: Choice, later: Progress, progress: Progress) -> Bool {
+  every key: Text {
+    if key != choice.key() {
+      later.shells.get(key) == progress.shells.get(key)
+        and later.entries.get(key) == progress.entries.get(key)
+    }
+  }
 }
 
 // Makes this tab's changes to the save `base` again, on the `newest` one. Where another tab has
-// changed the same thing, its version wins.
+// changed the same thing, its version wins, but the logbook has what both tabs have done.
 pub fn Progress.redone_on(self, newest: Progress, base: Progress) -> Progress {
   // Nothing that another tab has saved is erased.
   claim every key, marks in newest.shells {
@@ -67,10 +151,32 @@ pub fn Progress.redone_on(self, newest: Progress, base: Progress) -> Progress {
     if @shells.get(key) == base.shells.get(key) { result.shells.get(key) == newest.shells.get(key) }
   }
 
+  // Whichever version wins, neither tab's solves or hints are forgotten.
+  claim remembers_all(result, self) and remembers_all(result, newest)
+
+  // Nor is any made up: a shell is solved only if a tab solved it, and has the larger count.
+  claim every key, entry in result.entries {
+    if entry.is_solved {
+      @entries.get(key)?.is_solved == true or newest.entries.get(key)?.is_solved == true
+    }
+  }
+
+  claim every key, ours in @entries {
+    if ours.hints is some(count) and newest.entries.get(key)?.hints is some(theirs) {
+      result.entries.get(key)?.hints == max(count, theirs)
+    }
+  }
+
+  var entries = newest.entries
+  for key, ours in @entries {
+    entries[key] = if newest.entries.get(key) is some(theirs) { ours.joined(theirs) } else { ours }
+  }
+
   Progress {
     last_star: if newest.last_star == base.last_star { @last_star } else { newest.last_star },
     numbers: merge(@numbers, newest.numbers, base.numbers),
     shells: merge(@shells, newest.shells, base.shells),
+    entries,
   }
 }
 

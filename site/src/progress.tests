@@ -1,3 +1,5 @@
+import ./rules/puzzle { cube_puzzle }
+
 expect Choice.read("giant", "12") == Choice { star: :giant, number: 12 }
 expect Choice.read("sun", "999999") == Choice { star: :sun, number: 999_999 }
 expect Choice.read("moon", "12") is none and Choice.read(none, "12") is none
@@ -63,4 +65,76 @@ test "unsaved visits are made again on a newer save, except where another tab ha
   theirs.visit(Choice { star: :giant, number: 7 })
   both = ours.redone_on(theirs, Progress())
   expect both.latest() == Choice { star: :giant, number: 7 } and both.latest_of(:sun).number == 3
+}
+
+const first = Choice { star: :dwarf, number: 1 }
+
+// These are marks on the cube puzzle.
+table Stage | marks: Str {
+  cleared   | "#......#"
+  begun     | "#o.....#"
+  wrong     | "#ooo####"
+  finished  | "#o#o####"
+}
+
+fn cube_at(stage: Stage) -> Game { Game(cube_puzzle(), parse(stage.marks)) }
+
+fn saved_by_older_build(marks: Str) -> Progress {
+  json.decode<Progress>(json.fill(`{"shells": {"dwarf-1": ?}}`, marks))
+}
+
+test "an older build's shell has no count of hints, unless its marks don't fit" {
+  (marks, verdict) = each(
+    (Stage.cleared.marks, "Solved"),
+    (Stage.begun.marks, "Solved"),
+    (Stage.finished.marks, "Solved"),
+    ("###", "Solved with 1 hint"),
+    ("oo#o####", "Solved with 1 hint"),
+  )
+  var progress = saved_by_older_build(marks)
+  progress.count_hint(first, cube_puzzle())
+  progress.record(first, cube_at(:cleared))
+  expect progress.entry_for(first, cube_puzzle()).is_solved == (marks == Stage.finished.marks)
+  progress.record(first, cube_at(:finished))
+  expect progress.entry_for(first, cube_puzzle()).verdict() == verdict
+}
+
+type Deed = reach(Stage) | ask_for_hint | reload
+
+// A tab's copy of the save, and the save as it last read it.
+data Tab { progress: Progress = Progress(), last_read: Progress = Progress() }
+
+// Whether the shell is solved, and how many hints came before that.
+data Known { is_solved: Bool = false, hints: Int = 0 }
+
+test "two tabs agree with a plain model of solves and hints" (deeds: List<(Bool, Deed, Bool)>) {
+  var stored = Progress(), tabs = [Tab {}, Tab {}]
+  var known_to_save = Known {}, known_to_tabs = [Known {}, Known {}]
+  for (is_second, deed, has_room) in deeds {
+    edit tab = tabs[Int(is_second)]
+    edit known = known_to_tabs[Int(is_second)]
+    if deed == :reload { (tab, known) = (Tab {}, Known {}) }
+    tab = Tab { progress: tab.progress.redone_on(stored, tab.last_read), last_read: stored }
+    known.is_solved = known.is_solved or known_to_save.is_solved
+    known.hints = max(known.hints, known_to_save.hints)
+    match deed {
+      :reach(stage) => {
+        tab.progress.record(first, cube_at(stage))
+        if stage == :finished { known.is_solved = true }
+      }
+      :ask_for_hint => {
+        tab.progress.count_hint(first, cube_puzzle())
+        if not known.is_solved { known.hints += 1 }
+      }
+      :reload => {}
+    }
+
+    if has_room {
+      stored = json.decode<Progress>(json.encode(tab.progress))
+      (tab.last_read, known_to_save) = (stored, known)
+    }
+
+    entry = tab.progress.entry_for(first, cube_puzzle())
+    expect entry.is_solved == known.is_solved and entry.hints == Size.of(known.hints)
+  }
 }

@@ -2,7 +2,7 @@
 import extra/undo
 import ./clue { Breach, cannot_give, find_breach, has_breach, is_plainly_broken }
 import ./daylight { gives }
-import ./marks { Mark, keeps, with_mark }
+import ./marks { Mark, fits, keeps, with_mark }
 import ./plan { Band }
 import ./puzzle { Puzzle }
 
@@ -19,14 +19,8 @@ pub fn Game.new(take puzzle: Puzzle, saved: [Mark] = []) -> Game {
   claim result.puzzle == puzzle
   claim result.marks == if keeps(saved, puzzle.givens) { saved } else { puzzle.givens }
 
-  marks = if fits(saved, puzzle) { saved.list() } else { copy puzzle.givens }
+  marks = if fits(saved, puzzle.givens) { saved.list() } else { copy puzzle.givens }
   Game { puzzle, marks, history: undo.History<List<Mark>>.new() }
-}
-
-fn fits(marks: [Mark], puzzle: Puzzle) -> Bool {
-  marks.size == puzzle.givens.size and every at in 0..marks.size {
-    puzzle.givens[at] is :undecided or marks[at] == puzzle.givens[at]
-  }
 }
 
 pub fn Game.is_given(self, panel: Size) -> Bool { @puzzle.givens[panel] != :undecided }
@@ -86,7 +80,7 @@ pub fn Game.redo(edit self) {
 }
 
 fn Game.bring_back(edit self, take marks: List<Mark>) {
-  if not fits(marks, @puzzle) { panic("the history only holds this game's marks") }
+  if not fits(marks, @puzzle.givens) { panic("the history only holds this game's marks") }
   @marks = marks
 }
 

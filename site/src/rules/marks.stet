@@ -13,6 +13,14 @@ pub spec fn keeps(later: [Mark], marks: [Mark]) -> Bool {
     and every i in 0..marks.size { marks[i] == :undecided or later[i] == marks[i] }
 }
 
+// Whether these marks can have come from a puzzle with these givens.
+pub fn fits(marks: [Mark], givens: [Mark]) -> Bool {
+  claim result == keeps(marks, givens)
+
+  marks.size == givens.size
+    and every at in 0..marks.size { givens[at] is :undecided or marks[at] == givens[at] }
+}
+
 // `finished` is one way to decide all that `marks` leaves undecided.
 pub spec fn completes(finished: [Mark], marks: [Mark]) -> Bool {
   keeps(finished, marks) and every i in 0..finished.size { finished[i] != :undecided }

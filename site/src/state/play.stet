@@ -30,6 +30,7 @@ pub var choice = Choice.read(router.query("star"), router.query("shell")) else @
 pub var system = set_puzzle(@choice.star, @choice.number)
 pub var game = Game(@system.puzzle, @progress.marks(@choice))
 pub live is_solved = @game.is_solved()
+pub live entry = @progress.entry_for(@choice, @system.puzzle)
 pub live strays = @game.puzzle.plan.joins.strays(@game.marks)
 
 // The page's remarks on what the player did, which go when the shell changes.
@@ -77,7 +78,10 @@ pub fn cycle(panel: Size, is_backward: Bool) {
 }
 
 pub fn ask_for_hint() {
+  @saved.read_again()
   found = hint_for(@game) else return
+  @progress.count_hint(@choice, @system.puzzle)
+  save()
   clear_remarks()
   @hint = found
   choose_band(found.band() else @chosen_band, hinted: found.panel())
@@ -108,7 +112,7 @@ fn move(make_move: fn(edit Game)) -> ignorable Bool {
   has_changed = @game.marks != before
   if has_changed {
     clear_remarks()
-    @progress.keep(@choice, @game.marks)
+    @progress.record(@choice, @game)
   }
 
   save()
@@ -137,6 +141,8 @@ fn report_damage() {
 
 // Takes up the marks that another tab has made. Undo starts afresh, or it would erase them.
 fn catch_up() {
+  // The game may outlast the marks that it was opened from, which may be an older build's.
+  @progress.check(@choice, @system.puzzle)
   @progress = @progress.redone_on(@saved.value, @last_read)
   @last_read = @saved.value
   marks = @progress.marks(@choice)

@@ -106,7 +106,7 @@ test "a move is saved even if it takes back just the mark that the tab missed" {
   tab = open_page()
   tab.click(css("#panel-0"))
   var theirs = stored_progress(tab)
-  theirs.keep(dwarf(1), parse("o" + givens[1..]))
+  theirs.record(dwarf(1), Game(set_puzzle(:dwarf, 1).puzzle, parse("o" + givens[1..])))
   tab.store(:unsent, "sun-shell", json.encode(theirs), is_heard: false)
   tab.right_click(css("#panel-0"))
   expect saved_marks(tab) == "#" + givens[1..]
@@ -205,7 +205,8 @@ fn compare_saves_with_model(mishaps: [Mishap]) {
         shell.stored[panel] = :solid
         shell.in_tab = shell.stored
         var theirs = stored_progress(tab)
-        theirs.keep(dwarf(shell.number), shell.stored)
+        puzzle = set_puzzle(:dwarf, shell.number).puzzle
+        theirs.record(dwarf(shell.number), Game(puzzle, shell.stored))
         tab.store(:unsent, "sun-shell", json.encode(theirs), is_heard: is_heard)
         if not is_heard { continue }
       }

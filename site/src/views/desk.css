@@ -14,6 +14,7 @@
 .advice .hint { color: var(--ink) }
 .triumph { display: flex; align-items: center; gap: 1rem }
 .triumph p { color: var(--daylight); font-family: var(--font-heading); font-size: 1.3rem }
+.verdict { display: block; color: var(--ink); font-size: 0.875rem; line-height: 1.3 }
 .triumph button { flex: none }
 
 .buttons { display: flex; justify-content: center; gap: 0.4rem }

@@ -47,7 +47,10 @@ view Advice() {
 
   if play.is_solved {
     <div class="triumph">
-      <p>"Every planet has the daylight that it was promised."</p>
+      <div>
+        <p>"Every planet has the daylight that it was promised."</p>
+        <small class="verdict">{play.entry.verdict()}</small>
+      </div>
       if play.choice.number < last_number {
         <button class="primary" on.click={play.step(1)}>
           "Build another"<Icon name={icons.arrow_right}/>

@@ -1,7 +1,7 @@
 import test_tabs { BrowserTab, css, wait }
 import ../helpers {
   ball, board, camera_of, click_panel, edge_color, givens, open_page, open_saved, painted_mark,
-  painted_shell, settle, solution, solve, status, store_marks,
+  painted_shell, finish, has_tick, settle, solution, solve, status, store_marks, verdict,
 }
 import ../rules/game { Game }
 import ../rules/hint { hint_for }
@@ -123,6 +123,7 @@ test "the shell is solved by its last mark, and then takes no more" {
   click_panel(tab, 33, times: 2)
   expect status(tab) == "Every planet has the daylight that it was promised."
   expect tab.count(css(".clue.kept")) == 5
+  expect verdict(tab) == "Solved without hints"
 }
 
 test "a hint gives a reason and turns to its panel, and marks it only if asked again" {
@@ -243,4 +244,34 @@ test "hints alone finish a shell" {
   tab = open_page()
   for _ in 0..2 * givens.bytes.count(letter => letter == '.') { tab.press("h") }
   expect status(tab) == "Every planet has the daylight that it was promised."
+  expect verdict(tab) == "Solved with 29 hints"
+}
+
+test "a hint counts once, with those of a tab that this one hasn't heard from" {
+  set_time_limit(2m)
+  tab = open_page()
+  tab.press("h")
+  saved = tab.stored(:unsent, "sun-shell") else panic("a hint is saved")
+  tab.store(:unsent, "sun-shell", saved.replace(`"hints":1`, `"hints":2`), is_heard: false)
+  tab.click("Next shell")
+  tab.click("Previous shell")
+  tab.store(:unsent, "sun-shell", saved.replace(`"hints":1`, `"hints":3`), is_heard: false)
+  for _ in 0..2 { tab.press("h") }
+  finish(tab)
+  expect verdict(tab) == "Solved with 4 hints"
+}
+
+test "the header ticks a shell from its last mark on, through Undo and Start over" {
+  set_time_limit(2m)
+  tab = open_saved("." + solution[1..])
+  expect not has_tick(tab)
+  tab.right_click(css("#panel-0"))
+  expect has_tick(tab) and verdict(tab) == "Solved"
+  for button in ["Undo", "Start over"] {
+    tab.click(button)
+    expect has_tick(tab) and verdict(tab) == ""
+  }
+
+  tab.click("Next shell")
+  expect not has_tick(tab)
 }

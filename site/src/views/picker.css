@@ -15,16 +15,22 @@
 .star-giant { --dot: 0.85rem }
 
 .stepper { display: flex; align-items: center }
-.stepper span {
+.current {
+  display: flex;
+  align-items: center;
+  justify-content: center;
+  gap: 0.2rem;
   min-width: 4rem;
-  text-align: center;
   white-space: nowrap;
   font-variant-numeric: tabular-nums;
 }
+
+.tick { display: flex; color: var(--daylight) }
+.tick :global(svg) { width: 1rem; height: 1rem; stroke-width: 3 }
 
 @media (width < 48rem) {
   .segmented { order: 1; width: 100% }
   .segmented button { flex: 1; padding-inline: 0.25rem }
   .stepper button { width: 1.9rem; min-width: 0 }
-  .stepper span { min-width: 0 }
+  .current { min-width: 0 }
 }

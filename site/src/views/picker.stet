@@ -21,7 +21,12 @@ pub view Picker() {
     >
       <Icon name={icons.chevron_left}/>
     </button>
-    <span>"Shell {play.choice.number}"</span>
+    <span class="current">
+      <span>"Shell {play.choice.number}"</span>
+      if play.entry.is_solved {
+        <span class="tick" role="img" aria-label="Solved"><Icon name={icons.check}/></span>
+      }
+    </span>
     <button
       class="ghost icon"
       aria-label="Next shell"

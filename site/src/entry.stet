@@ -1,0 +1,46 @@
+// What's remembered of one shell besides its marks, which can't say how it was played.
+import json { Json }
+
+pub data Entry {
+  // The puzzle's givens, since it's too slow to set every puzzle that the logbook lists. They're
+  // empty while the shell's marks are waiting to be checked against its puzzle.
+  givens: Text = "",
+  // Whether it has ever been finished.
+  is_solved: Bool = false,
+  // The hints shown before that. It's none if an older build, which didn't count, has played it.
+  hints: Size? = none,
+}
+
+pub Entry is Json
+
+// `later` has forgotten neither a solve nor a hint. It may have lost count, but then it says so.
+pub spec fn remembers(later: Entry, entry: Entry) -> Bool {
+  (later.is_solved or not entry.is_solved)
+    and if later.hints is some(count) { entry.hints is some(earlier) and earlier <= count }
+}
+
+// Two tabs' entries for the same shell.
+pub fn Entry.joined(self, other: Entry) -> Entry {
+  Entry {
+    givens: if other.givens.is_empty() { @givens } else { other.givens },
+    is_solved: @is_solved or other.is_solved,
+    hints: if (@hints, other.hints) is (some(ours), some(theirs)) {
+      max(ours, theirs)
+    } else {
+      none
+    },
+  }
+}
+
+// How a solved shell reads.
+pub fn Entry.verdict(self) -> Text {
+  match @hints {
+    none => "Solved"
+    some(0) => "Solved without hints"
+    some(count) => "Solved with {count.with_noun("hint", "hints")}"
+  }
+}
+
+expect Entry {}.verdict() == "Solved" and Entry { hints: 0 }.verdict() == "Solved without hints"
+expect Entry { hints: 1 }.verdict() == "Solved with 1 hint"
+expect Entry { hints: 2 }.verdict() == "Solved with 2 hints"
