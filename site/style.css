@@ -103,7 +103,7 @@ figcaption { order: -1; margin: 0; color: var(--faint-ink); font-size: 0.8rem }
   }
 
   h1 { font-size: 1.1rem }
-  .help-button span { display: none }
+  .help-button span, .logbook-button span { display: none }
 }
 
 /* On a phone, the ring and the map go below the shell. */
@@ -127,5 +127,6 @@ figcaption { order: -1; margin: 0; color: var(--faint-ink); font-size: 0.8rem }
 
 @media (width < 48rem) {
   .app > header { flex-wrap: wrap; gap: 0.25rem; padding: 0.4rem 0.5rem }
-  h1 { flex: 1; padding-left: 0.25rem; font-size: 1rem; white-space: nowrap }
+  h1 { flex: 1 0 6rem; padding-left: 0.25rem; font-size: 1rem; line-height: 1.1 }
+  .help-button, .logbook-button { width: 2rem; min-width: 0; padding-inline: 0 }
 }

@@ -10,6 +10,7 @@ import ./views/clues { Clues }
 import ./views/desk { Desk }
 import ./views/dial { Dial, DialCaption }
 import ./views/help { Help }
+import ./views/logbook { Logbook }
 import ./views/picker { Picker }
 import ./views/sky { Sky }
 
@@ -27,6 +28,9 @@ view Page() {
     <header>
       <h1>"Windows in the Sun Shell"</h1>
       <Picker/>
+      <button class="ghost logbook-button" aria-label="Logbook" on.click={keys.show_logbook(true)}>
+        <Icon name={icons.book_open}/><span>"Logbook"</span>
+      </button>
       <button class="ghost help-button" aria-label="How to play" on.click={keys.show_help(true)}>
         <Icon name={icons.circle_question_mark}/><span>"How to play"</span>
       </button>
@@ -48,6 +52,7 @@ view Page() {
       </figure>
     </aside>
     if keys.is_help_open { <Help/> }
+    if keys.is_logbook_open { <Logbook/> }
     <ToastList/>
   </div>
 }

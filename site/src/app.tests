@@ -92,7 +92,9 @@ fn expect_to_fit(tab: BrowserTab) {
     for height in [500, 1200] {
       tab.resize(width, height)
       expect (width, height, tab.overflows_horizontally(css("html"))) == (width, height, false)
-      for box in tab.bounding_boxes(css("header button, .desk button, .advice p, dialog")) {
+      for box in tab.bounding_boxes(
+        css("header button, .desk button, .advice p, dialog, .standing")
+      ) {
         expect 0.0 <= box.x and box.x + box.width <= F64(width)
       }
     }
@@ -109,6 +111,10 @@ test "nothing is cut off at any width, whatever the page is showing" {
   expect tab.is_visible("Build another")
   expect_to_fit(tab)
   tab.click("How to play")
+  settle()
+  expect_to_fit(tab)
+  tab.press("escape")
+  tab.click("Logbook")
   settle()
   expect_to_fit(tab)
 }

@@ -139,6 +139,9 @@ pub fn finish(tab: BrowserTab, number: Int = 1, leave_out: [Size] = []) {
   }
 }
 
+// The open logbook's headings and rows, from top to bottom.
+pub fn logbook_lines(tab: BrowserTab) -> List<Text> { tab.texts(css(".logbook h3, .logbook li")) }
+
 // What's said of the hints under a finished globe.
 pub fn verdict(tab: BrowserTab) -> Text { tab.texts(css(".desk .verdict")).join("") }
 

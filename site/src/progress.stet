@@ -18,6 +18,14 @@ pub fn Choice.read(star: Str?, number: Str?) -> Choice? {
 
 fn Choice.key(self) -> Text { "{@star.name}-{@number}" }
 
+fn Choice.from_key(key: Str) -> Choice? {
+  (star, number) = key.cut('-')
+  Choice.read(star, number)
+}
+
+// How a shell is listed in the logbook. It's unchecked until its puzzle has been set.
+pub type Standing = begun(left: Size) | solved(Entry) | unchecked
+
 pub type Progress {
   last_star: Star = :dwarf,
   // The number that was last open, by the star's name.
@@ -128,6 +136,39 @@ spec fn changes_only(choice: Choice, later: Progress, progress: Progress) -> Boo
         and later.entries.get(key) == progress.entries.get(key)
     }
   }
+}
+
+// The numbers of a star's shells that the save says anything of.
+pub fn Progress.numbers_of(self, star: Star) -> Set<Number> {
+  var numbers = Set<Number>()
+  for key in @shells.keys() + @entries.keys() {
+    if Choice.from_key(key) is some(choice) and choice.star == star { numbers.add(choice.number) }
+  }
+
+  numbers
+}
+
+// It's none for a shell that isn't listed.
+pub fn Progress.standing(self, choice: Choice) -> Standing? {
+  spec written = @entries.get(choice.key())
+  claim (result is some(:solved(_))) == (written?.is_solved == true)
+  claim if result is some(:solved(entry)) { written == entry }
+  claim if written is some(entry) and not entry.is_solved and not entry.givens.is_empty() {
+    spec (marks, givens) = (@marks(choice), parse(entry.givens))
+    if keeps(marks, givens) and marks != givens {
+      result is some(:begun(left)) and left == marks.count(mark => mark == :undecided)
+    } else {
+      result is none
+    }
+  }
+
+  entry = @entries.get(choice.key()) else Entry {}
+  if entry.is_solved { return :solved(entry) }
+  if not @shells.has(choice.key()) { return none }
+  if entry.givens.is_empty() { return :unchecked }
+  (marks, givens) = (@marks(choice), parse(entry.givens))
+  if marks == givens or not fits(marks, givens) { return none }
+  :begun(marks.count(mark => mark == :undecided))
 }
 
 // Makes this tab's changes to the save `base` again, on the `newest` one. Where another tab has

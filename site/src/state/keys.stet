@@ -15,6 +15,7 @@ pub type Order =
   | undo
   | redo
   | help
+  | logbook
 
 pub const commands: List<Command<Order>> = [
   Command { id: :left, label: "Turn left", keys: "left" },
@@ -24,6 +25,7 @@ pub const commands: List<Command<Order>> = [
   Command { id: :next_planet, label: "Next planet", keys: "n" },
   Command { id: :previous_planet, label: "Previous planet", keys: "p" },
   Command { id: :hint, label: "Hint", keys: "h" },
+  Command { id: :logbook, label: "Logbook", keys: "l" },
   Command { id: :help, label: "How to play", keys: "?" },
   Command { id: :undo, label: "Undo", keys: "mod+z" },
   Command { id: :redo, label: "Redo", keys: "mod+shift+z" },
@@ -33,10 +35,17 @@ pub var is_help_open = false
 
 pub fn show_help(is_open: Bool) { @is_help_open = is_open }
 
+pub var is_logbook_open = false
+
+pub fn show_logbook(is_open: Bool) { @is_logbook_open = is_open }
+
 // How far one press of an arrow turns the shell, in radians.
 pub const arrow_turn = 0.4
 
 pub fn obey(order: Order, is_repeat: Bool) {
+  // A dialog keeps its keys to itself, but not once the row that had the focus has gone.
+  if @is_logbook_open { return }
+
   planets = play.system.orbits.size
   match order {
     :left => motion.glide_by(point(0.0, -arrow_turn, 0.0))
@@ -50,5 +59,6 @@ pub fn obey(order: Order, is_repeat: Bool) {
     :undo => play.undo()
     :redo => play.redo()
     :help => show_help(true)
+    :logbook => show_logbook(true)
   }
 }

@@ -20,7 +20,7 @@ live writer = storage.slot("sun-shell", Progress(), area: :unsent)
 
 // The save as it was last read, and the same with whatever this tab hasn't yet managed to save.
 var last_read = @saved.value
-var progress = @saved.value
+pub var progress = @saved.value
 
 // An older build's save only counts until there's one of this build's.
 live is_damaged = @saved.is_unreadable or (@saved.found is none and @older_save.is_unreadable)
@@ -158,7 +158,7 @@ pub fn step(count: Int) {
   open(Choice { ..@choice, number: Number.of(@choice.number + count) else return })
 }
 
-fn open(next: Choice) {
+pub fn open(next: Choice) {
   if next == @choice { return }
   @choice = next
   @system = set_puzzle(next.star, next.number)

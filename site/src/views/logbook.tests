@@ -1,0 +1,132 @@
+import test_tabs { BrowserTab, css, role }
+import ../helpers { finish, has_tick, logbook_lines, open_page, settle, status, verdict }
+
+with test_tabs
+
+fn row(number: Int, star: Star = :dwarf) -> Text {
+  css(".logbook .star-{star.name} .shell-row > span", text: "Shell {number}")
+}
+
+fn read_logbook(tab: BrowserTab) -> List<Text> {
+  tab.click("Logbook")
+  lines = logbook_lines(tab)
+  tab.press("escape")
+  lines
+}
+
+// The whole logbook, if only red dwarfs have been played.
+fn dwarfs(counts: Str, rows: List<Text> = []) -> List<Text> {
+  others: List<Text> = ["Yellow sun: 0 solved, 0 begun", "Blue giant: 0 solved, 0 begun"]
+  List.filled(1, "Red dwarf: {counts}") + rows + others
+}
+
+test "each star lists its begun shells and then its solved ones, and choosing one opens it" {
+  set_time_limit(3m)
+  tab = open_page()
+  for panel in [9, 33] { tab.click(css("#panel-{panel}")) }
+  for button in ["Next shell", "Next shell", "Previous shell"] { tab.click(button) }
+  finish(tab, 2)
+  tab.click("Yellow sun")
+  for _ in 0..2 { tab.press("h") }
+  tab.click("Logbook")
+  expect logbook_lines(tab) == [
+    "Red dwarf: 1 solved, 1 begun", "Shell 1 27 panels left", "Shell 2 Solved without hints",
+    "Yellow sun: 0 solved, 1 begun", "Shell 1 55 panels left", "Blue giant: 0 solved, 0 begun",
+  ]
+
+  tab.click(row(1))
+  expect tab.count(role(:dialog)) == 0 and tab.address() == "/?star=dwarf&shell=1"
+  finish(tab)
+  expect verdict(tab) == "Solved without hints"
+}
+
+test "Undo, Start over and a reload take back no hint and no solve, and later hints don't count" {
+  set_time_limit(3m)
+  tab = open_page()
+  for _ in 0..2 { tab.press("h") }
+  tab.click("Undo")
+  tab.reload()
+  tab.press("h")
+  finish(tab)
+  expect verdict(tab) == "Solved with 2 hints"
+
+  tab.click("Start over")
+  for _ in 0..2 { tab.press("h") }
+  tab.reload()
+  expect status(tab) == "28 panels left to decide." and has_tick(tab)
+  expect read_logbook(tab) == dwarfs("1 solved, 0 begun", ["Shell 1 Solved with 2 hints"])
+}
+
+test "a hint about a mistake counts, and a shell that's full but wrong is only begun" {
+  set_time_limit(3m)
+  tab = open_page()
+  tab.click(css("#panel-0"))
+  for _ in 0..2 { tab.press("h") }
+  expect read_logbook(tab) == dwarfs("0 solved, 0 begun")
+
+  finish(tab, leave_out: [0])
+  expect read_logbook(tab) == dwarfs("0 solved, 1 begun", ["Shell 1 1 panel left"])
+  tab.click(css("#clue-0"))
+  tab.click(css("#panel-0"))
+  expect read_logbook(tab) == dwarfs("0 solved, 1 begun", ["Shell 1 0 panels left"])
+  tab.click(css("#panel-0"))
+  expect read_logbook(tab) == dwarfs("1 solved, 0 begun", ["Shell 1 Solved with 1 hint"])
+}
+
+test "two tabs' hints add up, and an open logbook follows the other tab" {
+  set_time_limit(3m)
+  (first, second) = (open_page(), open_page())
+  for tab in [first, second] { tab.press("h") }
+  second.press("l")
+  finish(first)
+  expect logbook_lines(second) == dwarfs("1 solved, 0 begun", ["Shell 1 Solved with 2 hints"])
+  expect read_logbook(first) == logbook_lines(second)
+}
+
+test "a solve that couldn't be saved is kept, even where another tab's marks win" {
+  set_time_limit(3m)
+  first = open_page()
+  first.set_storage_full(true)
+  finish(first)
+  first.set_storage_full(false)
+  open_page().click(css("#panel-9"))
+
+  first.click("Next shell")
+  first.reload()
+  first.click("Logbook")
+  expect logbook_lines(first) == dwarfs("1 solved, 0 begun", ["Shell 1 Solved without hints"])
+  first.click(row(1))
+  expect status(first) == "28 panels left to decide."
+    and first.count(css("#panel-9.mark-solid")) == 1
+}
+
+test "L opens the logbook, no key plays until it's closed, and Enter chooses a row" {
+  set_time_limit(2m)
+  tab = open_page()
+  tab.click(css("#panel-9"))
+  tab.press("l")
+  for key in ["h", "n", "ctrl+z", "?"] { tab.press(key) }
+  tab.press("escape")
+  expect tab.count(role(:dialog)) == 0 and tab.is_focused(css("#panel-9"))
+  expect status(tab) == "28 panels left to decide." and tab.texts(css(".dial .title")) == ["Azure"]
+
+  // The focus is on a panel that the red dwarf doesn't have.
+  tab.click("Blue giant")
+  tab.press_in(css("#panel-{setter.set_puzzle(:giant, 1).orbits[0].panels.max() else 0}"), "l")
+  tab.press_in(css(".shell-row"), "enter")
+  settle()
+  expect tab.address() == "/?star=dwarf&shell=1" and status(tab) == "28 panels left to decide."
+}
+
+test "no key plays once another tab has taken away the row that had the focus" {
+  set_time_limit(2m)
+  (first, second) = (open_page(), open_page())
+  second.click(css("#panel-9"))
+  first.press("l")
+  first.focus(css(".shell-row"))
+  second.click("Undo")
+  first.press("h")
+  expect logbook_lines(first) == dwarfs("0 solved, 0 begun")
+  first.click("Close")
+  expect first.is_visible("Hint") and not first.is_visible("Mark it")
+}
