@@ -1,5 +1,5 @@
 // Plays the page as a person would, and reads the panels back from the canvases' pixels.
-import test_tabs { BrowserTab, TestColor, css, open_blank_tab, role, wait }
+import test_tabs { BrowserTab, TabStorageArea, TestColor, css, open_blank_tab, role, wait }
 import ./rules/marks { Mark }
 import ./setter { set_puzzle }
 import ./space/camera { Camera, Lens, Pixel, Turn, first_turn }
@@ -159,5 +159,14 @@ pub fn open_saved(marks: Str) -> BrowserTab {
   store_marks(tab, "dwarf-1", marks)
   tab.reload()
   settle()
+  tab
+}
+
+// Loads the page with nothing stored but this, and doesn't wait for its shells to be checked.
+pub fn open_older_save(save: Str, area: TabStorageArea = :unsent) -> BrowserTab {
+  tab = open_page()
+  tab.store(:unsent, "sun-shell", none, is_heard: false)
+  tab.store(area, "sun-shell", save, is_heard: false)
+  tab.reload()
   tab
 }

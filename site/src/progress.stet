@@ -171,6 +171,16 @@ pub fn Progress.standing(self, choice: Choice) -> Standing? {
   :begun(marks.count(mark => mark == :undecided))
 }
 
+// A shell whose standing can't be known until its puzzle has been set, if there is one.
+pub fn Progress.first_unchecked(self) -> Choice? {
+  for key, _ in @shells {
+    if @entries.get(key) is some(entry) and not entry.givens.is_empty() { continue }
+    if Choice.from_key(key) is some(choice) and @standing(choice) == :unchecked { return choice }
+  }
+
+  none
+}
+
 // Makes this tab's changes to the save `base` again, on the `newest` one. Where another tab has
 // changed the same thing, its version wins, but the logbook has what both tabs have done.
 pub fn Progress.redone_on(self, newest: Progress, base: Progress) -> Progress {

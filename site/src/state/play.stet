@@ -1,6 +1,7 @@
 // The puzzle that's on the screen, and what the player has done to it.
 import router
 import storage
+import worker
 import widgets/toasts
 import ../progress { Choice, Number, Progress }
 import ../rules/game { Game }
@@ -176,4 +177,21 @@ task note_visit {
   @progress.visit(@choice)
   save()
   router.replace("?star={@choice.star.name}&shell={@choice.number}")
+}
+
+live unchecked = @progress.first_unchecked()
+
+// An older save's puzzles are set off the page's thread, since a few blue giants would freeze it.
+// What's found waits for the next move's save, as one of its own could cross with another tab's.
+task check_older_shells {
+  restart on @unchecked
+
+  older = @unchecked else return
+  puzzle = await worker.run(() => set_puzzle(older.star, older.number).puzzle) else {
+    // The worker's script couldn't be loaded, so the page does the work, with a rest each time.
+    await sleep(500ms)
+    set_puzzle(older.star, older.number).puzzle
+  }
+
+  @progress.check(older, puzzle)
 }

@@ -1,5 +1,8 @@
-import test_tabs { BrowserTab, css, role }
-import ../helpers { finish, has_tick, logbook_lines, open_page, settle, status, verdict }
+import json
+import test_tabs { BrowserTab, TabStorageArea, becomes_true, css, role }
+import ../helpers {
+  finish, has_tick, logbook_lines, open_older_save, open_page, settle, status, verdict,
+}
 
 with test_tabs
 
@@ -129,4 +132,35 @@ test "no key plays once another tab has taken away the row that had the focus" {
   expect logbook_lines(first) == dwarfs("0 solved, 0 begun")
   first.click("Close")
   expect first.is_visible("Hint") and not first.is_visible("Mark it")
+}
+
+test "an older save's shells are listed, and read just Solved whenever they're finished" {
+  set_time_limit(4m)
+  tab = open_older_save(
+    `{"last_star": "dwarf", "numbers": {"dwarf": 1}, "shells": {`
+      + `"dwarf-1": "o##oo#oooooo##o##o##o####o##o#o#o#o#oooo##", `
+      + `"dwarf-2": "#o.o.oo.#.o..oo.o#....o.......oo.#..#...#o", "dwarf-3": "###"}}`,
+    area: each(TabStorageArea.unsent, :local),
+  )
+  tab.click("Start over")
+  tab.reload()
+  tab.click("Logbook")
+  expected = dwarfs("1 solved, 1 begun", ["Shell 2 24 panels left", "Shell 1 Solved"])
+  expect becomes_true(1s, () => logbook_lines(tab) == expected)
+
+  tab.click(row(2))
+  finish(tab, 2)
+  expect verdict(tab) == "Solved"
+  expect read_logbook(tab) == dwarfs("2 solved, 0 begun", ["Shell 1 Solved", "Shell 2 Solved"])
+}
+
+test "checking an older save writes nothing, and what it found is saved with the next move" {
+  set_time_limit(2m)
+  save = `{"numbers":{"dwarf":1},"shells":{"dwarf-2":"#o.o.oo.#.o..oo.o#....o.......oo.#..#...#o"}}`
+  tab = open_older_save(save)
+  settle()
+  expect tab.stored(:unsent, "sun-shell") == save
+  tab.click(css("#panel-9"))
+  saved = json.decode<progress.Progress>(tab.stored(:unsent, "sun-shell") else "")
+  expect saved.standing(Choice { star: :dwarf, number: 2 }) == :begun(24)
 }

@@ -1,0 +1,67 @@
+import json
+import random
+import ./rules/marks { Mark, positions, spell }
+import ./setter { set_puzzle }
+
+fn older_save(shells: Map<Text, Text>) -> Progress {
+  json.decode<Progress>("\{\"shells\": {json.encode(shells)}}")
+}
+
+fn lines(progress: Progress, star: Star) -> List<Text> {
+  rows_of(progress, star).map(row => "{row.number}: {describe(row.standing)}")
+}
+
+fn check_all(edit progress: Progress) {
+  while progress.first_unchecked() is some(choice) {
+    progress.check(choice, set_puzzle(choice.star, choice.number).puzzle)
+  }
+}
+
+test "an older save's shells wait to be checked, and a key that names no shell is passed over" {
+  solution = spell(set_puzzle(:dwarf, 1).puzzle.solution)
+  keys: [Str] = [
+    "dwarf-01", "dwarf-+2", "dwarf-0", "dwarf-1000000", "dwarf", "comet-1", "", "dwarf-1",
+  ]
+  var progress = older_save(Map.of(keys, key => (Text(key), copy solution)))
+  expect lines(progress, :dwarf) == ["1: Checking…"]
+  expect heading(:dwarf, rows_of(progress, :dwarf)) == "Red dwarf: 0 solved, 0 begun"
+  check_all(edit progress)
+  expect lines(progress, :dwarf) == ["1: Solved"] and lines(progress, :sun).is_empty()
+}
+
+type Kind = absent | cleared | begun | full_but_wrong | finished | too_short | given_changed
+
+test "any mix of an older save's shells is listed as a plain model says" {
+  var rng = random.new(each(1..=5)), shells = Map<Text, Text>()
+  var begun = List<Text>(), solved = List<Text>()
+
+  // The save has them in the opposite order, and 9 comes before 10.
+  for number in reverse 1..=24 {
+    puzzle = set_puzzle(:dwarf, number).puzzle
+    free = positions(puzzle.givens, :undecided)
+    var marks = copy puzzle.solution
+    match Kind.all[rng.below(Kind.all.size)] {
+      :absent => continue
+      :cleared => marks = copy puzzle.givens
+      :begun => {
+        for panel in free[1..] { marks[panel] = :undecided }
+        begun.insert(0, "{number}: {free.size - 1} panels left")
+      }
+      :full_but_wrong => {
+        marks[free[0]] = marks[free[0]].opposite()
+        begun.insert(0, "{number}: 0 panels left")
+      }
+      :finished => solved.insert(0, "{number}: Solved")
+      :too_short => marks.truncate(41)
+      :given_changed => marks[positions(puzzle.givens, :solid)[0]] = Mark.open
+    }
+
+    shells["dwarf-{number}"] = spell(marks)
+  }
+
+  var progress = older_save(shells)
+  check_all(edit progress)
+  expect lines(progress, :dwarf) == begun + solved
+  expect heading(:dwarf, rows_of(progress, :dwarf))
+    == "Red dwarf: {solved.size} solved, {begun.size} begun"
+}
