@@ -43,3 +43,11 @@ pub fn describe(standing: Standing) -> Text {
     :unchecked => "Checking…"
   }
 }
+
+// Reads what was typed in "Go to shell".
+pub fn read_number(typed: Str) -> Number? {
+  text = typed.trim()
+  number = try text.replace(",", "").bytes.parse_digits(10)
+  if text.has(',') and text != number.with_commas() { return none }
+  Number.of(number)
+}

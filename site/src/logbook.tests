@@ -3,6 +3,15 @@ import random
 import ./rules/marks { Mark, positions, spell }
 import ./setter { set_puzzle }
 
+test "any shell's number is read, with or without its comma" (number: Number) {
+  expect read_number("{number}") == number and read_number(number.with_commas()) == number
+}
+
+expect read_number("999,999") == 999_999 and read_number(" 1,000 ") == 1000
+expect read_number(each("", "0", "1000000", "1,000,000", "-1", "+1", "2.5", "1e3", "h")) is none
+expect read_number(each(",", "2,5", ",500", "500,", "1,0000", "1,,000", "0,500", "1 000")) is none
+expect read_number("9".repeat(30)) is none
+
 fn older_save(shells: Map<Text, Text>) -> Progress {
   json.decode<Progress>("\{\"shells\": {json.encode(shells)}}")
 }

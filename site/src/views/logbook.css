@@ -18,6 +18,9 @@ h2 {
   outline: none;
 }
 
+form { display: grid; grid-template-columns: minmax(0, 1fr) auto; align-items: end; gap: 0.5rem }
+form p { grid-column: 1 / -1; margin: 0; color: var(--alarm); font-size: 0.875rem }
+
 section { margin: 1rem 0 0 }
 
 h3 {

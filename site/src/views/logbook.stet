@@ -1,8 +1,8 @@
 // The shells that have been begun or solved, star by star.
 import icons { Icon }
 import widgets/dialog { Dialog }
-import ../logbook { describe, heading, rows_of }
-import ../progress { Choice }
+import ../logbook { describe, heading, read_number, rows_of }
+import ../progress { Choice, last_number }
 import ../setter { Star }
 import ../state/keys
 import ../state/play
@@ -20,8 +20,37 @@ pub view Logbook() {
         <Icon name={icons.x}/>
       </button>
     </header>
+    <GoTo/>
     for star in Star.all { <Chapter star={star}/> }
   </Dialog>
+}
+
+view GoTo() {
+  var typed = ""
+  var is_refused = false
+
+  fn submit() {
+    number = read_number(@typed)
+    @is_refused = number is none
+    go_to(Choice { ..play.choice, number: number else return })
+  }
+
+  <form on.submit={submit()}>
+    <label>
+      "Go to shell"
+      <input
+        inputmode="numeric"
+        enterkeyhint="go"
+        autocomplete="off"
+        placeholder="{play.choice.star.label} number"
+        aria-invalid={@is_refused}
+        value={edit @typed}
+        on.input={@is_refused = false}
+      />
+    </label>
+    <button>"Go"</button>
+    if @is_refused { <p role="alert">"Enter a number from 1 to {last_number.with_commas()}."</p> }
+  </form>
 }
 
 view Chapter(star: Star) {

@@ -164,3 +164,38 @@ test "checking an older save writes nothing, and what it found is saved with the
   saved = json.decode<progress.Progress>(tab.stored(:unsent, "sun-shell") else "")
   expect saved.standing(Choice { star: :dwarf, number: 2 }) == :begun(24)
 }
+
+fn go_to_shell(tab: BrowserTab, typed: Str) {
+  tab.type("Go to shell", typed)
+  tab.press_in("Go to shell", "enter")
+}
+
+test "Go to shell opens a number from 1 to 999,999, and refuses anything else" {
+  set_time_limit(3m)
+  tab = open_page()
+  tab.click("Logbook")
+  expect tab.count(role(:alert)) == 0
+  for typed in ["0", "1000000", "2.5", "h", ""] {
+    go_to_shell(tab, typed)
+    expect tab.texts(role(:alert)) == ["Enter a number from 1 to 999,999."]
+    expect tab.address() == "/?star=dwarf&shell=1" and tab.count(css("p.hint")) == 0
+  }
+
+  go_to_shell(tab, "500")
+  expect tab.count(role(:dialog)) == 0 and tab.address() == "/?star=dwarf&shell=500"
+  tab.press("l")
+  go_to_shell(tab, "999,999")
+  finish(tab, 999_999)
+  expect verdict(tab) == "Solved without hints" and not tab.is_visible("Build another")
+}
+
+test "Go to shell keeps to the current star, and closes the logbook even on the same shell" {
+  set_time_limit(2m)
+  tab = open_page("/?star=sun&shell=1")
+  for _ in 0..2 {
+    tab.click("Logbook")
+    tab.type("Go to shell", "7")
+    tab.click("Go")
+    expect tab.count(role(:dialog)) == 0 and tab.address() == "/?star=sun&shell=7"
+  }
+}
