@@ -1,6 +1,6 @@
 // What the logbook lists, and in what words.
-import ./progress { Choice, Number, Progress, Standing }
-import ./setter { Star }
+import ./progress { Choice, Number, Progress, Standing, last_number }
+import ./setter { Star, System }
 
 pub data Row { key number: Number, standing: Standing }
 
@@ -50,4 +50,41 @@ pub fn read_number(typed: Str) -> Number? {
   number = try text.replace(",", "").bytes.parse_digits(10)
   if text.has(',') and text != number.with_commas() { return none }
   Number.of(number)
+}
+
+// Whether one of the system's star's shells is solved, without waiting for it to be checked.
+fn is_solved(progress: Progress, system: System, number: Number) -> Bool {
+  choice = Choice { star: system.star, number }
+  match progress.standing(choice) {
+    some(:solved(_)) => true
+    some(:unchecked) => progress.marks(choice) == system.solution_of(number)
+    else => false
+  }
+}
+
+// The shell that "Build another" opens.
+pub fn next_unsolved(progress: Progress, system: System, after: Number) -> Number? {
+  claim if result is some(next) { next > after and not is_solved(progress, system, next) }
+  claim every number: Number {
+    if number > after and not is_solved(progress, system, number) {
+      result is some(next) and next <= number
+    }
+  }
+
+  for number in after + 1..=last_number {
+    if not is_solved(progress, system, number) { return number }
+  }
+
+  none
+}
+
+// This looks from the far end, so that drawing the button needn't check a long run of shells.
+pub fn has_unsolved(progress: Progress, system: System, after: Number) -> Bool {
+  claim result == (next_unsolved(progress, system, after) is not none)
+
+  for number in reverse after + 1..=last_number {
+    if not is_solved(progress, system, number) { return true }
+  }
+
+  false
 }

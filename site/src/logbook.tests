@@ -40,6 +40,15 @@ test "an older save's shells wait to be checked, and a key that names no shell i
 
 type Kind = absent | cleared | begun | full_but_wrong | finished | too_short | given_changed
 
+fn expect_next_unsolved(progress: Progress, solved: [Text]) {
+  system = set_puzzle(:dwarf, 1)
+  for after in 1..=24 {
+    var next = after + 1
+    while solved.has("{next}: Solved") { next += 1 }
+    expect next_unsolved(progress, system, after) == Number.of(next)
+  }
+}
+
 test "any mix of an older save's shells is listed as a plain model says" {
   var rng = random.new(each(1..=5)), shells = Map<Text, Text>()
   var begun = List<Text>(), solved = List<Text>()
@@ -69,7 +78,9 @@ test "any mix of an older save's shells is listed as a plain model says" {
   }
 
   var progress = older_save(shells)
+  expect_next_unsolved(progress, solved)
   check_all(edit progress)
+  expect_next_unsolved(progress, solved)
   expect lines(progress, :dwarf) == begun + solved
   expect heading(:dwarf, rows_of(progress, :dwarf))
     == "Red dwarf: {solved.size} solved, {begun.size} begun"

@@ -49,6 +49,12 @@ pub fn set_puzzle(star: Star, number: Int) -> System {
   System { star, sphere, orbits, puzzle }
 }
 
+// The solution of any of this star's puzzles. It's far quicker than setting that puzzle.
+pub fn System.solution_of(self, number: Int) -> List<Mark> {
+  var rng = random.stream(number, Int(@star))
+  random_shell(@sphere.joins, edit rng)
+}
+
 fn shuffled(count: Size, edit rng: Rng) -> List<Size> {
   var order: List<Size> = List.filled_by(count, at => at)
   rng.shuffle(edit order)

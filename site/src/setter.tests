@@ -17,6 +17,11 @@ test "any number gives a puzzle" (number: u32) {
   expect set_puzzle(:dwarf, number).puzzle.givens.has(:undecided)
 }
 
+test "a solution can be had without setting its puzzle" {
+  (star, number) = (each(Star.all), each(1, 2, 3, 500, 999_999))
+  expect set_puzzle(star, 7).solution_of(number) == set_puzzle(star, number).puzzle.solution
+}
+
 test "different numbers give different shells" {
   shells = List.filled_by(20, number => set_puzzle(:dwarf, number).puzzle.solution)
   expect Set.of(shells).size == 20

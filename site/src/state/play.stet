@@ -3,6 +3,7 @@ import router
 import storage
 import worker
 import widgets/toasts
+import ../logbook { has_unsolved, next_unsolved }
 import ../progress { Choice, Number, Progress }
 import ../rules/game { Game }
 import ../rules/hint { Hint, hint_for }
@@ -157,6 +158,13 @@ pub fn open_star(star: Star) { open(@progress.latest_of(star)) }
 // Goes on or back by this many puzzles.
 pub fn step(count: Int) {
   open(Choice { ..@choice, number: Number.of(@choice.number + count) else return })
+}
+
+pub live can_build_another = has_unsolved(@progress, @system, @choice.number)
+
+pub fn build_another() {
+  @saved.read_again()
+  open(Choice { ..@choice, number: next_unsolved(@progress, @system, @choice.number) else return })
 }
 
 pub fn open(next: Choice) {

@@ -1,7 +1,6 @@
 // The line of advice and the buttons under the globe.
 import icons { Icon }
 import ../advice
-import ../progress { last_number }
 import ../rules/hint { Hint }
 import ../state/motion
 import ../state/play
@@ -51,8 +50,8 @@ view Advice() {
         <p>"Every planet has the daylight that it was promised."</p>
         <small class="verdict">{play.entry.verdict()}</small>
       </div>
-      if play.choice.number < last_number {
-        <button class="primary" on.click={play.step(1)}>
+      if play.can_build_another {
+        <button class="primary" on.click={play.build_another()}>
           "Build another"<Icon name={icons.arrow_right}/>
         </button>
       }

@@ -49,7 +49,9 @@ view GoTo() {
       />
     </label>
     <button>"Go"</button>
-    if @is_refused { <p role="alert">"Enter a number from 1 to {last_number.with_commas()}."</p> }
+    if @is_refused {
+      <p role="alert">"Enter a number from 1 to {last_number.with_commas()}."</p>
+    }
   </form>
 }
 

@@ -3,6 +3,9 @@ import test_tabs { BrowserTab, TabStorageArea, becomes_true, css, role }
 import ../helpers {
   finish, has_tick, logbook_lines, open_older_save, open_page, settle, status, verdict,
 }
+import ../progress { Progress }
+import ../rules/marks { spell }
+import ../setter { set_puzzle }
 
 with test_tabs
 
@@ -40,6 +43,9 @@ test "each star lists its begun shells and then its solved ones, and choosing on
   tab.click(row(1))
   expect tab.count(role(:dialog)) == 0 and tab.address() == "/?star=dwarf&shell=1"
   finish(tab)
+  tab.click("Build another")
+  expect tab.address() == "/?star=dwarf&shell=3"
+  tab.click("Previous shell")
   expect verdict(tab) == "Solved without hints"
 }
 
@@ -115,7 +121,7 @@ test "L opens the logbook, no key plays until it's closed, and Enter chooses a r
 
   // The focus is on a panel that the red dwarf doesn't have.
   tab.click("Blue giant")
-  tab.press_in(css("#panel-{setter.set_puzzle(:giant, 1).orbits[0].panels.max() else 0}"), "l")
+  tab.press_in(css("#panel-{set_puzzle(:giant, 1).orbits[0].panels.max() else 0}"), "l")
   tab.press_in(css(".shell-row"), "enter")
   settle()
   expect tab.address() == "/?star=dwarf&shell=1" and status(tab) == "28 panels left to decide."
@@ -161,7 +167,7 @@ test "checking an older save writes nothing, and what it found is saved with the
   settle()
   expect tab.stored(:unsent, "sun-shell") == save
   tab.click(css("#panel-9"))
-  saved = json.decode<progress.Progress>(tab.stored(:unsent, "sun-shell") else "")
+  saved = json.decode<Progress>(tab.stored(:unsent, "sun-shell") else "")
   expect saved.standing(Choice { star: :dwarf, number: 2 }) == :begun(24)
 }
 
@@ -198,4 +204,18 @@ test "Go to shell keeps to the current star, and closes the logbook even on the 
     tab.click("Go")
     expect tab.count(role(:dialog)) == 0 and tab.address() == "/?star=sun&shell=7"
   }
+}
+
+test "Build another isn't offered once every higher shell is solved" {
+  set_time_limit(2m)
+  shells = [999_998, 999_999].map(number => {
+    "\"dwarf-{number}\": \"{spell(set_puzzle(:dwarf, number).puzzle.solution)}\""
+  })
+
+  tab = open_older_save("\{\"shells\": \{{shells[0]}}}")
+  tab.visit("/?star=dwarf&shell=999998")
+  expect tab.is_visible("Build another")
+  tab.store(:unsent, "sun-shell", "\{\"shells\": \{{shells.join(",")}}}")
+  expect verdict(tab) == "Solved" and not tab.is_visible("Build another")
+  expect tab.is_enabled("Next shell")
 }
