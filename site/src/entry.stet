@@ -19,10 +19,10 @@ pub spec fn remembers(later: Entry, entry: Entry) -> Bool {
     and if later.hints is some(count) { entry.hints is some(earlier) and earlier <= count }
 }
 
-// Two tabs' entries for the same shell.
+// Two tabs' entries for the same shell. If either is waiting to be checked, so is this.
 pub fn Entry.joined(self, other: Entry) -> Entry {
   Entry {
-    givens: if other.givens.is_empty() { @givens } else { other.givens },
+    givens: if @givens == other.givens { @givens } else { "" },
     is_solved: @is_solved or other.is_solved,
     hints: if (@hints, other.hints) is (some(ours), some(theirs)) {
       max(ours, theirs)

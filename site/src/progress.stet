@@ -218,9 +218,20 @@ pub fn Progress.redone_on(self, newest: Progress, base: Progress) -> Progress {
     }
   }
 
+  // An older build may have shown any number of hints on a shell that it has marked.
+  claim every key, entry in result.entries {
+    if newest.has_older_marks(key, base) { entry.is_solved or entry.hints is none }
+  }
+
   var entries = newest.entries
   for key, ours in @entries {
-    entries[key] = if newest.entries.get(key) is some(theirs) { ours.joined(theirs) } else { ours }
+    entries[key] = if newest.entries.get(key) is some(theirs) {
+      ours.joined(theirs)
+    } else if newest.has_older_marks(key, base) and not ours.is_solved {
+      Entry {}
+    } else {
+      ours
+    }
   }
 
   Progress {
@@ -229,6 +240,11 @@ pub fn Progress.redone_on(self, newest: Progress, base: Progress) -> Progress {
     shells: merge(@shells, newest.shells, base.shells),
     entries,
   }
+}
+
+// Whether a tab of an older build, which saves no entries, has marked this shell since `base`.
+fn Progress.has_older_marks(self, key: Str, base: Progress) -> Bool {
+  not @entries.has(key) and @shells.has(key) and @shells.get(key) != base.shells.get(key)
 }
 
 fn merge<V: Equal + Copy>(

@@ -20,9 +20,12 @@ live saved =
 
 live writer = storage.slot("sun-shell", Progress(), area: :unsent)
 
+// A tab that still has an older build drops the logbook when it saves, and Stet leaves it here.
+live replaced = storage.slot("sun-shell.replaced", Progress(), area: :unsent)
+
 // The save as it was last read, and the same with whatever this tab hasn't yet managed to save.
 var last_read = @saved.value
-pub var progress = @saved.value
+pub var progress = @replaced.value.redone_on(@saved.value, @replaced.value)
 
 // An older build's save only counts until there's one of this build's.
 live is_damaged = @saved.is_unreadable or (@saved.found is none and @older_save.is_unreadable)

@@ -1,7 +1,7 @@
 import json
 import test_tabs { BrowserTab, TabStorageArea, becomes_true, css, role }
 import ../helpers {
-  finish, has_tick, logbook_lines, open_older_save, open_page, settle, status, verdict,
+  finish, givens, has_tick, logbook_lines, open_older_save, open_page, settle, status, verdict,
 }
 import ../progress { Progress }
 import ../rules/marks { spell }
@@ -218,4 +218,27 @@ test "Build another isn't offered once every higher shell is solved" {
   tab.store(:unsent, "sun-shell", "\{\"shells\": \{{shells.join(",")}}}")
   expect verdict(tab) == "Solved" and not tab.is_visible("Build another")
   expect tab.is_enabled("Next shell")
+}
+
+test "an older build's tab erases no solve, and a shell that it marks loses its count of hints" {
+  set_time_limit(3m)
+  tab = open_page()
+  finish(tab)
+  tab.click("Next shell")
+  tab.press("h")
+
+  // That tab starts the first shell over and finishes the second, while this one is open or closed.
+  second = spell(set_puzzle(:dwarf, 2).puzzle.solution)
+  theirs = json.fill(`{"shells": {"dwarf-1": ?, "dwarf-2": ?}}`, givens, second)
+  is_open = each(true, false)
+  tab.store(:unsent, "sun-shell.replaced", tab.stored(:unsent, "sun-shell"), is_heard: is_open)
+  tab.store(:unsent, "sun-shell", theirs, is_heard: is_open)
+  if not is_open { tab.reload() }
+  settle()
+  expected = dwarfs("2 solved, 0 begun", ["Shell 1 Solved without hints", "Shell 2 Solved"])
+  expect read_logbook(tab) == expected
+
+  tab.click("Start over")
+  tab.reload()
+  expect read_logbook(tab) == expected
 }
