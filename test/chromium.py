@@ -14,9 +14,9 @@ class QuietHandler(http.server.SimpleHTTPRequestHandler):
         pass
 
 
-def serve_site():
+def serve_site(handler_type=QuietHandler):
     """Serves the site until the script ends, and returns its address."""
-    handler = functools.partial(QuietHandler, directory=os.environ["SITE"])
+    handler = functools.partial(handler_type, directory=os.environ["SITE"])
     server = http.server.ThreadingHTTPServer(("127.0.0.1", 0), handler)
     threading.Thread(target=server.serve_forever, daemon=True).start()
     return f"http://127.0.0.1:{server.server_port}"
@@ -74,6 +74,12 @@ class Chromium:
         answer = self.call("Runtime.evaluate", expression=script, returnByValue=True)
         assert "exceptionDetails" not in answer, answer
         return answer["result"].get("value")
+
+    def click(self, selector):
+        self.run(
+            f"document.querySelector({json.dumps(selector)})"
+            ".dispatchEvent(new MouseEvent('click', { bubbles: true }))"
+        )
 
     def expect_soon(self, script, expected, what):
         deadline = time.monotonic() + 20

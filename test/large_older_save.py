@@ -1,0 +1,46 @@
+#!/usr/bin/env -S python3 -B
+"""The page can be used while an older save's 200 giants are checked, with or without a worker."""
+import json
+import tempfile
+import time
+
+from chromium import Chromium, QuietHandler, serve_site
+
+STANDINGS = "[...document.querySelectorAll('.standing')].map(it => it.textContent)"
+ADVICE = "document.querySelector('.advice').innerText"
+
+# The giants' marks don't fit, but finding that out takes as long as for any that do.
+shells = {"dwarf-2": "#o.o.oo.#.o..oo.o#....o.......oo.#..#...#o"}
+shells.update({f"giant-{number}": "." * 162 for number in range(1, 201)})
+older_save = json.dumps({"shells": shells})
+
+
+class NoWorker(QuietHandler):
+    def do_GET(self):
+        self.send_error(404) if "worker" in self.path else super().do_GET()
+
+
+for handler in [QuietHandler, NoWorker]:
+    site = serve_site(handler)
+    with tempfile.TemporaryDirectory(ignore_cleanup_errors=True) as profile:
+        with Chromium(profile) as browser:
+            browser.visit(site)
+            key = "Object.keys(localStorage).find(key => key.endsWith('/sun-shell'))"
+            browser.expect_soon(f"!!{key}", True, "the visit is saved")
+            browser.run(f"localStorage.setItem({key}, {json.dumps(older_save)})")
+            browser.run("document.querySelector('.dial').remove()")
+
+            # This takes about a second, and would take a minute if it waited for the giants.
+            start = time.monotonic()
+            browser.visit(site)
+            browser.click(".logbook-button")
+            browser.expect_soon(f"{STANDINGS}.at(-1)", "Checking…", "the logbook opens")
+            assert time.monotonic() - start < 10, "the page and the logbook open without waiting"
+
+            browser.expect_soon(f"{STANDINGS}[0]", "24 panels left", "the dwarf is checked")
+            browser.expect_soon(f"{STANDINGS}.length < 199", True, "the giants are being checked")
+            browser.click("[aria-label=Close]")
+            browser.click("#panel-9")
+            browser.expect_soon(ADVICE, "28 panels left to decide.", "a move is made meanwhile")
+            browser.click(".logbook-button")
+            browser.expect_soon(f"{STANDINGS}.at(-1)", "Checking…", "there are giants left")
