@@ -82,6 +82,7 @@ test "wherever the focus is, a key that's held marks just what one press of it d
     pressed.press_in(place, key)
     held.focus(place)
     hold(held, key)
+    for tab in [pressed, held] { tab.press("escape") }  // L has opened the logbook.
     expect (key, held.stored(:unsent, "sun-shell")) == (key, pressed.stored(:unsent, "sun-shell"))
   }
 }
