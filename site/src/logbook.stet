@@ -16,13 +16,26 @@ pub fn rows_of(progress: Progress, star: Star) -> List<Row> {
     progress.standing(Choice { star, number: row.number }) == row.standing
   }
 
+  claim every number in progress.numbers_of(star) {
+    if progress.standing(Choice { star, number }) is some(standing) {
+      result.has(Row { number, standing })
+    }
+  }
+
   claim every at in 1..result.size {
     spec (above, below) = (result[at - 1], result[at])
     (rank(above.standing), above.number) <= (rank(below.standing), below.number)
   }
 
   var rows = List<Row>()
-  for number in progress.numbers_of(star) {
+  numbers = progress.numbers_of(star)
+  for number in numbers {
+    invariant every done in numbers {
+      if not _rest.has(done) and progress.standing(Choice { star, number: done }) is some(found) {
+        rows.has(Row { number: done, standing: found })
+      }
+    }
+
     standing = progress.standing(Choice { star, number }) else continue
     rows.push(Row { number, standing })
   }

@@ -68,6 +68,7 @@ fn Progress.keep(edit self, choice: Choice, marks: [Mark]) { @shells[choice.key(
 // The shell's entry, once its saved marks have been checked against its puzzle.
 pub fn Progress.entry_for(self, choice: Choice, puzzle: Puzzle) -> Entry {
   spec written = @entries.get(choice.key())
+  claim result.givens == spell(puzzle.givens)
   claim result.is_solved == (written?.is_solved == true or @marks(choice) == puzzle.solution)
   claim if written is some(entry) {
     result.hints == entry.hints
@@ -90,6 +91,7 @@ pub fn Progress.check(edit self, choice: Choice, puzzle: Puzzle) {
   claim @shells == old @shells
   claim changes_only(choice, self, old self)
   claim @entry_for(choice, puzzle) == old @entry_for(choice, puzzle)
+  claim if @shells.has(choice.key()) { @entries.get(choice.key()) == @entry_for(choice, puzzle) }
 
   if @shells.has(choice.key()) { @entries[choice.key()] = @entry_for(choice, puzzle) }
 }
@@ -102,6 +104,7 @@ pub fn Progress.record(edit self, choice: Choice, game: Game) {
   claim @entries.get(choice.key()) is some(entry)
     and entry.is_solved == (before.is_solved or game.puzzle.plan.is_solution(game.marks))
     and entry.hints == before.hints
+    and entry.givens == before.givens
 
   var entry = @entry_for(choice, game.puzzle)
   if game.is_solved() { entry.is_solved = true }
