@@ -18,7 +18,14 @@ h2 {
   outline: none;
 }
 
-form { display: grid; grid-template-columns: minmax(0, 1fr) auto; align-items: end; gap: 0.5rem }
+form {
+  display: grid;
+  grid-template-columns: minmax(0, 1fr) auto;
+  gap: 0.5rem;
+  margin-top: 0.75rem;
+}
+
+form button { align-self: end }
 form p { grid-column: 1 / -1; margin: 0; color: var(--alarm); font-size: 0.875rem }
 
 section { margin: 1rem 0 0 }
