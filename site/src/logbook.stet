@@ -16,7 +16,7 @@ pub fn rows_of(progress: Progress, star: Star) -> List<Row> {
     progress.standing(Choice { star, number: row.number }) == row.standing
   }
 
-  claim every number in progress.numbers_of(star) {
+  claim every number: Number {
     if progress.standing(Choice { star, number }) is some(standing) {
       result.has(Row { number, standing })
     }

@@ -23,6 +23,8 @@ fn Choice.from_key(key: Str) -> Choice? {
   Choice.read(star, number)
 }
 
+proof fn key_reads_back(choice: Choice) { claim Choice.from_key(choice.key()) == choice }
+
 // How a shell is listed in the logbook. It's unchecked until its puzzle has been set.
 pub type Standing = begun(left: Size) | solved(Entry) | unchecked
 
@@ -143,8 +145,23 @@ spec fn changes_only(choice: Choice, later: Progress, progress: Progress) -> Boo
 
 // The numbers of a star's shells that the save says anything of.
 pub fn Progress.numbers_of(self, star: Star) -> Set<Number> {
+  claim every number: Number {
+    if @standing(Choice { star, number }) is not none { result.has(number) }
+  }
+
   var numbers = Set<Number>()
-  for key in @shells.keys() + @entries.keys() {
+  keys = @shells.keys() + @entries.keys()
+  for done, key in keys {
+    invariant every number: Number {
+      if keys[..done].has(Choice { star, number }.key()) { numbers.has(number) }
+    }
+
+    prove every number: Number {
+      Choice.from_key(Choice { star, number }.key()) == Choice { star, number }
+    } by {
+      key_reads_back(Choice { star, number })
+    }
+
     if Choice.from_key(key) is some(choice) and choice.star == star { numbers.add(choice.number) }
   }
 
