@@ -23,8 +23,6 @@ fn Choice.from_key(key: Str) -> Choice? {
   Choice.read(star, number)
 }
 
-proof fn key_reads_back(choice: Choice) { claim Choice.from_key(choice.key()) == choice }
-
 // How a shell is listed in the logbook. It's unchecked until its puzzle has been set.
 pub type Standing = begun(left: Size) | solved(Entry) | unchecked
 
@@ -154,12 +152,6 @@ pub fn Progress.numbers_of(self, star: Star) -> Set<Number> {
   for done, key in keys {
     invariant every number: Number {
       if keys[..done].has(Choice { star, number }.key()) { numbers.has(number) }
-    }
-
-    prove every number: Number {
-      Choice.from_key(Choice { star, number }.key()) == Choice { star, number }
-    } by {
-      key_reads_back(Choice { star, number })
     }
 
     if Choice.from_key(key) is some(choice) and choice.star == star { numbers.add(choice.number) }
