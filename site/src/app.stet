@@ -5,6 +5,7 @@ import widgets/shortcuts
 import widgets/toasts { ToastList }
 import ./state/keys
 import ./state/play
+import ./state/sharing
 import ./views/board { Board }
 import ./views/clues { Clues }
 import ./views/desk { Desk }
@@ -12,6 +13,7 @@ import ./views/dial { Dial, DialCaption }
 import ./views/help { Help }
 import ./views/logbook { Logbook }
 import ./views/picker { Picker }
+import ./views/share { CopyLink, UncopiedLink }
 import ./views/sky { Sky }
 
 const config = site.Config { base: "./" }
@@ -39,6 +41,7 @@ view Page() {
     <main class="stage">
       <Board lens={:globe} label="The shell"/>
       <Sky/>
+      <CopyLink/>
       <Desk/>
     </main>
     <aside class="instruments">
@@ -53,6 +56,7 @@ view Page() {
     </aside>
     if keys.is_help_open { <Help/> }
     if keys.is_logbook_open { <Logbook/> }
+    if sharing.uncopied is some(address) { <UncopiedLink address={address}/> }
     <ToastList/>
   </div>
 }

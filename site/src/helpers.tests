@@ -10,6 +10,9 @@ pub const givens = "........o...#..#....o.#...#.o#.#o.o...o.#."
 pub const solution = "o##oo#oooooo##o##o##o####o##o#o#o#o#oooo##"
 pub const ball = Sphere(2)
 
+// That puzzle, with Azure's Panel 1 open and its Panel 3 solid.
+pub const link_a = "/?star=dwarf&shell=1&marks=ouuuuuuuouuusuusuuuuossuuusuosusououuuousu"
+
 pub fn open_page(address: Str = "/", browser: Str = "tab") -> BrowserTab {
   tab = open_blank_tab(browser: browser)
   tab.resize(1280, 720)
@@ -93,7 +96,14 @@ pub fn painted_shell(tab: BrowserTab, turn: Turn = first_turn, sphere: Sphere = 
   marks.spell(List.filled_by(sphere.panels.size, panel => painted_mark(tab, panel, turn, sphere)))
 }
 
+pub fn panel_named(number: Int) -> Text { css(".wedge[aria-label^='Panel {number},']") }
+
 pub fn status(tab: BrowserTab) -> Text { tab.texts(css(".advice p")).join(" ") }
+
+// What each notice says, without its button.
+pub fn notices(tab: BrowserTab) -> List<Text> {
+  tab.texts(css(".toast")).map(text => text.replace(" ×", ""))
+}
 
 // The color of the line between two panels.
 pub fn edge_color(

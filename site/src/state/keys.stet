@@ -3,6 +3,7 @@ import widgets/shortcuts { Command }
 import ../space/point { point }
 import ./motion
 import ./play
+import ./sharing
 
 pub type Order =
   | left
@@ -16,6 +17,7 @@ pub type Order =
   | redo
   | help
   | logbook
+  | copy_link
 
 pub const commands: List<Command<Order>> = [
   Command { id: :left, label: "Turn left", keys: "left" },
@@ -26,6 +28,7 @@ pub const commands: List<Command<Order>> = [
   Command { id: :previous_planet, label: "Previous planet", keys: "p" },
   Command { id: :hint, label: "Hint", keys: "h" },
   Command { id: :logbook, label: "Logbook", keys: "l" },
+  Command { id: :copy_link, label: "Copy link", keys: "c" },
   Command { id: :help, label: "How to play", keys: "?" },
   Command { id: :undo, label: "Undo", keys: "mod+z" },
   Command { id: :redo, label: "Redo", keys: "mod+shift+z" },
@@ -60,5 +63,6 @@ pub fn obey(order: Order, is_repeat: Bool) {
     :redo => play.redo()
     :help => show_help(true)
     :logbook => show_logbook(true)
+    :copy_link => if not is_repeat { sharing.copy_link() }
   }
 }

@@ -1,6 +1,6 @@
 import random
 import test_tabs { BrowserTab, css, role, wait }
-import ../helpers { givens, open_page, open_saved, painted_shell, solution, status }
+import ../helpers { givens, open_page, open_saved, painted_shell, panel_named, solution, status }
 import ../planets { Planet }
 import ../setter { Star, System, set_puzzle }
 import ../space/camera { first_turn, spun }
@@ -92,8 +92,6 @@ fn focused_panel(tab: BrowserTab) -> Text {
   name = tab.name_of(css(".wedge:focus")).split(',').list()
   "{tab.texts(css(".dial .title")).join("")}'s {name[0]},{name[1]}"
 }
-
-fn panel_named(number: Int) -> Text { css(".wedge[aria-label^='Panel {number},']") }
 
 test "N takes the focus along to the next ring, where Enter marks a panel" {
   tab = open_page()

@@ -3,6 +3,7 @@ import router
 import storage
 import worker
 import widgets/toasts
+import ../link { plain_query }
 import ../logbook { has_unsolved, next_unsolved }
 import ../progress { Choice, Number, Progress }
 import ../rules/game { Game }
@@ -187,7 +188,7 @@ task note_visit {
   @saved.read_again()
   @progress.visit(@choice)
   save()
-  router.replace("?star={@choice.star.name}&shell={@choice.number}")
+  router.replace(plain_query(@choice))
 }
 
 live unchecked = @progress.first_unchecked()
