@@ -9,14 +9,18 @@ pub data Entry {
   is_solved: Bool = false,
   // The hints shown before that. It's none if an older build, which didn't count, has played it.
   hints: Size? = none,
+  // Whether a link changed its marks before that. They may be anyone's, and may have had hints.
+  is_linked: Bool = false,
 }
 
 pub Entry is Json
 
-// `later` has forgotten neither a solve nor a hint. It may have lost count, but then it says so.
+// `later` has forgotten no solve, hint or link. It may have lost count, but then it says so.
 pub spec fn remembers(later: Entry, entry: Entry) -> Bool {
   (later.is_solved or not entry.is_solved)
-    and if later.hints is some(count) { entry.hints is some(earlier) and earlier <= count }
+    and if later.hints is some(count) {
+      entry.hints is some(earlier) and earlier <= count and (later.is_linked or not entry.is_linked)
+    }
 }
 
 // Two tabs' entries for the same shell. If either is waiting to be checked, so is this.
@@ -29,13 +33,17 @@ pub fn Entry.joined(self, other: Entry) -> Entry {
     } else {
       none
     },
+    is_linked: @is_linked or other.is_linked,
   }
 }
 
 // How a solved shell reads.
 pub fn Entry.verdict(self) -> Text {
+  claim (result == "Solved without hints") == (@hints == 0 and not @is_linked)
+
   match @hints {
     none => "Solved"
+    some(0) if @is_linked => "Solved"
     some(0) => "Solved without hints"
     some(count) => "Solved with {count.with_noun("hint", "hints")}"
   }
@@ -43,4 +51,5 @@ pub fn Entry.verdict(self) -> Text {
 
 expect Entry {}.verdict() == "Solved" and Entry { hints: 0 }.verdict() == "Solved without hints"
 expect Entry { hints: 1 }.verdict() == "Solved with 1 hint"
+expect Entry { hints: 0, is_linked: true }.verdict() == "Solved"
 expect Entry { hints: 2 }.verdict() == "Solved with 2 hints"

@@ -26,6 +26,9 @@ fn Choice.from_key(key: Str) -> Choice? {
 // How a shell is listed in the logbook. It's unchecked until its puzzle has been set.
 pub type Standing = begun(left: Size) | solved(Entry) | unchecked
 
+// What changed a shell's marks. Undo and Redo are its history, and can bring back a link's marks.
+pub type Cause = hand | history | link
+
 pub type Progress {
   last_star: Star = :dwarf,
   // The number that was last open, by the star's name.
@@ -69,7 +72,9 @@ fn Progress.keep(edit self, choice: Choice, marks: [Mark]) { @shells[choice.key(
 pub fn Progress.entry_for(self, choice: Choice, puzzle: Puzzle) -> Entry {
   spec written = @entries.get(choice.key())
   claim result.givens == spell(puzzle.givens)
-  claim result.is_solved == (written?.is_solved == true or @marks(choice) == puzzle.solution)
+  claim result.is_linked == (written?.is_linked == true)
+  claim result.is_solved
+    == (written?.is_solved == true or (@marks(choice) == puzzle.solution and not result.is_linked))
   claim if written is some(entry) {
     result.hints == entry.hints
   } else {
@@ -82,7 +87,7 @@ pub fn Progress.entry_for(self, choice: Choice, puzzle: Puzzle) -> Entry {
   Entry {
     ..entry,
     givens: spell(puzzle.givens),
-    is_solved: entry.is_solved or marks == puzzle.solution,
+    is_solved: entry.is_solved or (marks == puzzle.solution and not entry.is_linked),
   }
 }
 
@@ -96,18 +101,28 @@ pub fn Progress.check(edit self, choice: Choice, puzzle: Puzzle) {
   if @shells.has(choice.key()) { @entries[choice.key()] = @entry_for(choice, puzzle) }
 }
 
-// Keeps the game as a move has left it.
-pub fn Progress.record(edit self, choice: Choice, game: Game) {
+// Keeps the game as a move has left it. Only the player's own mark can solve a shell.
+pub fn Progress.record(edit self, choice: Choice, game: Game, cause: Cause = :hand) {
   spec before = old @entry_for(choice, game.puzzle)
+  spec is_finished = cause == :hand and game.puzzle.plan.is_solution(game.marks)
   claim changes_only(choice, self, old self)
   claim @shells.get(choice.key()) == spell(game.marks)
   claim @entries.get(choice.key()) is some(entry)
-    and entry.is_solved == (before.is_solved or game.puzzle.plan.is_solution(game.marks))
+    and entry.is_solved == (before.is_solved or is_finished)
+    and entry.is_linked == (before.is_linked or (cause == :link and not before.is_solved))
     and entry.hints == before.hints
     and entry.givens == before.givens
 
+  // No link earns a solve, even when its marks are read back or redone, and none spoils one.
+  claim if cause == :link or (cause == :history and before.is_linked) {
+    @entry_for(choice, game.puzzle).is_solved == before.is_solved
+  }
+
+  claim if before.is_solved { @entry_for(choice, game.puzzle) == before }
+
   var entry = @entry_for(choice, game.puzzle)
-  if game.is_solved() { entry.is_solved = true }
+  if cause == :link and not entry.is_solved { entry.is_linked = true }
+  if cause == :hand and game.is_solved() { entry.is_solved = true }
   @entries[choice.key()] = entry
   @keep(choice, game.marks)
 }
@@ -118,6 +133,7 @@ pub fn Progress.count_hint(edit self, choice: Choice, puzzle: Puzzle) {
   claim changes_only(choice, self, old self)
   claim @entries.get(choice.key()) is some(entry)
     and entry.is_solved == before.is_solved
+    and entry.is_linked == before.is_linked
     and if before.hints is some(count) {
       entry.hints is some(now) and now == count + Int(not before.is_solved)
     } else {

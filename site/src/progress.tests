@@ -24,6 +24,13 @@ test "a save from an earlier visit still opens" {
   expect progress.marks(progress.latest_of(:giant)) == [:undecided, :open]
 }
 
+test "so does one whose logbook is from before links" {
+  progress =
+    json.decode<Progress>(`{"entries":{"dwarf-1":{"givens":"#.","is_solved":true,"hints":0}}}`)
+  expect progress.standing(first) is some(:solved(entry))
+    and entry.verdict() == "Solved without hints"
+}
+
 type Event = visit | keep(List<Mark>)
 type FewNumbers = Int where 1 <= it <= 3
 
@@ -99,13 +106,36 @@ test "an older build's shell has no count of hints, unless its marks don't fit" 
   expect progress.entry_for(first, cube_puzzle()).verdict() == verdict
 }
 
-type Deed = reach(Stage) | ask_for_hint | reload
+test "a link's marks don't solve a shell, and it's then never said to have had no hints" {
+  var progress = Progress()
+  progress.record(first, cube_at(:finished), cause: :link)
+  progress.check(first, cube_puzzle())
+  for stage in [Stage.cleared, :finished] {
+    progress.record(first, cube_at(stage), cause: :history)
+  }
+
+  expect progress.standing(first) == :begun(0)
+
+  progress.record(first, cube_at(:cleared))
+  (hints, verdict) = each((0, "Solved"), (2, "Solved with 2 hints"))
+  for _ in 0..hints { progress.count_hint(first, cube_puzzle()) }
+  progress.record(first, cube_at(:finished))
+  expect progress.standing(first) is some(:solved(entry)) and entry.verdict() == verdict
+}
+
+test "a link doesn't cost an older build's shell its solve" {
+  var progress = saved_by_older_build(Stage.finished.marks)
+  progress.record(first, cube_at(:begun), cause: :link)
+  expect progress.standing(first) is some(:solved(_))
+}
+
+type Deed = reach(Stage) | open_link(Stage) | ask_for_hint | reload
 
 // A tab's copy of the save, and the save as it last read it.
 data Tab { progress: Progress = Progress(), last_read: Progress = Progress() }
 
-// Whether the shell is solved, and how many hints came before that.
-data Known { is_solved: Bool = false, hints: Int = 0 }
+// Whether the shell is solved, how many hints came before that, and whether a link did.
+data Known { is_solved: Bool = false, hints: Int = 0, is_linked: Bool = false }
 
 test "two tabs agree with a plain model of solves and hints" (deeds: List<(Bool, Deed, Bool)>) {
   var stored = Progress(), tabs = [Tab {}, Tab {}]
@@ -117,10 +147,15 @@ test "two tabs agree with a plain model of solves and hints" (deeds: List<(Bool,
     tab = Tab { progress: tab.progress.redone_on(stored, tab.last_read), last_read: stored }
     known.is_solved = known.is_solved or known_to_save.is_solved
     known.hints = max(known.hints, known_to_save.hints)
+    known.is_linked = known.is_linked or known_to_save.is_linked
     match deed {
       :reach(stage) => {
         tab.progress.record(first, cube_at(stage))
         if stage == :finished { known.is_solved = true }
+      }
+      :open_link(stage) => {
+        tab.progress.record(first, cube_at(stage), cause: :link)
+        if not known.is_solved { known.is_linked = true }
       }
       :ask_for_hint => {
         tab.progress.count_hint(first, cube_puzzle())
@@ -136,5 +171,6 @@ test "two tabs agree with a plain model of solves and hints" (deeds: List<(Bool,
 
     entry = tab.progress.entry_for(first, cube_puzzle())
     expect entry.is_solved == known.is_solved and entry.hints == Size.of(known.hints)
+    expect entry.is_linked == known.is_linked
   }
 }
