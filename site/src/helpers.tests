@@ -152,6 +152,19 @@ pub fn finish(tab: BrowserTab, number: Int = 1, leave_out: [Size] = []) {
 // The open logbook's headings and rows, from top to bottom.
 pub fn logbook_lines(tab: BrowserTab) -> List<Text> { tab.texts(css(".logbook h3, .logbook li")) }
 
+pub fn read_logbook(tab: BrowserTab) -> List<Text> {
+  tab.click("Logbook")
+  lines = logbook_lines(tab)
+  tab.press("escape")
+  lines
+}
+
+// The whole logbook, if only red dwarfs have been played.
+pub fn dwarfs(counts: Str, rows: List<Text> = []) -> List<Text> {
+  others: List<Text> = ["Yellow sun: 0 solved, 0 begun", "Blue giant: 0 solved, 0 begun"]
+  List.filled(1, "Red dwarf: {counts}") + rows + others
+}
+
 // What's said of the hints under a finished globe.
 pub fn verdict(tab: BrowserTab) -> Text { tab.texts(css(".desk .verdict")).join("") }
 

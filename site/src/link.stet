@@ -1,6 +1,6 @@
 // A shell's address, and the marks that it can carry.
 import ./progress { Choice }
-import ./rules/marks { Mark }
+import ./rules/marks { Mark, fits }
 
 // The part of an address that names a shell.
 pub fn plain_query(choice: Choice) -> Href { "?star={choice.star.name}&shell={choice.number}" }
@@ -22,4 +22,19 @@ fn letters_of(marks: [Mark]) -> Text {
   }
 
   letters
+}
+
+// Reads what follows `&marks=`. It's none unless that fits a puzzle with these givens.
+pub fn read_marks(letters: Str, givens: [Mark]) -> List<Mark>? {
+  var marks = List<Mark>()
+  for letter in letters.bytes {
+    marks.push(match letter {
+      's' => :solid
+      'o' => :open
+      'u' => :undecided
+      else => return none
+    })
+  }
+
+  if fits(marks, givens) { marks } else { none }
 }

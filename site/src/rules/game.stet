@@ -54,6 +54,14 @@ pub fn Game.start_over(edit self) {
   @change_to(copy @puzzle.givens)
 }
 
+// Replaces all the marks in one move, even on a solved shell.
+pub fn Game.take_up(edit self, take marks: List<Mark>) {
+  proved require keeps(marks, @puzzle.givens)
+  claim @puzzle == old @puzzle and @marks == marks
+
+  @change_to(marks)
+}
+
 fn Game.change_to(edit self, take marks: List<Mark>) {
   proved require keeps(marks, @puzzle.givens)
 

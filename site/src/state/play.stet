@@ -3,12 +3,12 @@ import router
 import storage
 import worker
 import widgets/toasts
-import ../link { plain_query }
+import ../link { plain_query, read_marks }
 import ../logbook { has_unsolved, next_unsolved }
-import ../progress { Choice, Number, Progress }
+import ../progress { Cause, Choice, Number, Progress }
 import ../rules/game { Game }
 import ../rules/hint { Hint, hint_for }
-import ../rules/marks { Mark }
+import ../rules/marks { Mark, fits }
 import ../setter { Star, set_puzzle }
 import ./focus
 
@@ -32,7 +32,9 @@ pub var progress = @replaced.value.redone_on(@saved.value, @replaced.value)
 live is_damaged = @saved.is_unreadable or (@saved.found is none and @older_save.is_unreadable)
 var has_reported_damage = false
 
-pub var choice = Choice.read(router.query("star"), router.query("shell")) else @progress.latest()
+fn addressed() -> Choice? { Choice.read(router.query("star"), router.query("shell")) }
+
+pub var choice = addressed() else @progress.latest()
 pub var system = set_puzzle(@choice.star, @choice.number)
 pub var game = Game(@system.puzzle, @progress.marks(@choice))
 pub live is_solved = @game.is_solved()
@@ -102,23 +104,37 @@ pub fn follow_hint() {
   })
 }
 
-pub fn undo() { move(game => game.undo()) }
-pub fn redo() { move(game => game.redo()) }
+pub fn undo() { move(game => game.undo(), cause: :history) }
+pub fn redo() { move(game => game.redo(), cause: :history) }
 
 pub fn start_over() {
   if move(game => game.start_over()) { @has_started_over = true }
 }
 
+// A link's marks are one move, so that Undo brings back any that they replace.
+fn take_up_link(letters: Str) {
+  marks = read_marks(letters, @game.puzzle.givens) else {
+    toasts.show("The marks in that link don't fit this shell.", kind: :warning, duration: 0s)
+    return
+  }
+
+  if not fits(marks, @game.marks) {
+    toasts.show("The link's marks replaced yours. Undo brings yours back.", duration: 15s)
+  }
+
+  move(game => game.take_up(marks), cause: :link)
+}
+
 // The whole shell is saved, so a move starts from the newest save, even if this tab missed it.
 // Returns whether the move changed any mark.
-fn move(make_move: fn(edit Game)) -> ignorable Bool {
+fn move(make_move: fn(edit Game), cause: Cause = :hand) -> ignorable Bool {
   @saved.read_again()
   before = @game.marks
   make_move(edit @game)
   has_changed = @game.marks != before
   if has_changed {
     clear_remarks()
-    @progress.record(@choice, @game)
+    @progress.record(@choice, @game, cause)
   }
 
   save()
@@ -181,13 +197,15 @@ pub fn open(next: Choice) {
   clear_remarks()
 }
 
-// The address names the puzzle, so that it can be sent to a friend.
+// The address names the puzzle, so that it can be sent to a friend. It doesn't keep a link's marks,
+// or a reload would undo later moves.
 task note_visit {
   restart on @choice
 
   @saved.read_again()
   @progress.visit(@choice)
   save()
+  if addressed() == @choice and router.query("marks") is some(letters) { take_up_link(letters) }
   router.replace(plain_query(@choice))
 }
 

@@ -48,7 +48,9 @@ view Advice() {
     <div class="triumph">
       <div>
         <p>"Every planet has the daylight that it was promised."</p>
-        <small class="verdict">{play.entry.verdict()}</small>
+        <small class="verdict">
+          if play.entry.is_solved { {play.entry.verdict()} } else { "From a link, so not counted" }
+        </small>
       </div>
       if play.can_build_another {
         <button class="primary" on.click={play.build_another()}>

@@ -1,7 +1,8 @@
 import json
 import test_tabs { BrowserTab, TabStorageArea, becomes_true, css, role }
 import ../helpers {
-  finish, givens, has_tick, logbook_lines, open_older_save, open_page, settle, status, verdict,
+  dwarfs, finish, givens, has_tick, logbook_lines, open_older_save, open_page, read_logbook, settle,
+  status, verdict,
 }
 import ../progress { Progress }
 import ../rules/marks { spell }
@@ -11,19 +12,6 @@ with test_tabs
 
 fn row(number: Int, star: Star = :dwarf) -> Text {
   css(".logbook .star-{star.name} .shell-row > span", text: "Shell {number}")
-}
-
-fn read_logbook(tab: BrowserTab) -> List<Text> {
-  tab.click("Logbook")
-  lines = logbook_lines(tab)
-  tab.press("escape")
-  lines
-}
-
-// The whole logbook, if only red dwarfs have been played.
-fn dwarfs(counts: Str, rows: List<Text> = []) -> List<Text> {
-  others: List<Text> = ["Yellow sun: 0 solved, 0 begun", "Blue giant: 0 solved, 0 begun"]
-  List.filled(1, "Red dwarf: {counts}") + rows + others
 }
 
 test "each star lists its begun shells and then its solved ones, and choosing one opens it" {

@@ -1,5 +1,11 @@
-import test_tabs { css, role, wait }
-import ../helpers { board, camera_of, link_a, notices, open_page, panel_named, status }
+import json
+import test_tabs { BrowserTab, css, role, wait }
+import ../helpers {
+  board, camera_of, dwarfs, finish, givens, has_tick, link_a, notices, open_page, painted_shell,
+  panel_named, read_logbook, solution, status, verdict,
+}
+import ../progress { Choice, Progress }
+import ../rules/marks { Mark }
 
 with test_tabs
 
@@ -54,4 +60,167 @@ test "the button is big enough for a finger, and covers no panel on any screen" 
 
   tab.tap("Copy link")
   expect tab.copied() == "{site}/?star=dwarf&shell=1"
+}
+
+const plain = "/?star=dwarf&shell=1"
+const misfit = "The marks in that link don't fit this shell."
+const replaced = "The link's marks replaced yours. Undo brings yours back."
+
+fn first_panels(tab: BrowserTab) -> List<Text> {
+  [1, 2, 3].map(number => Text(tab.name_of(panel_named(number)).cut_text(", crossed").0))
+}
+
+test "a link opens with its marks, which are saved, and a reload keeps later moves" {
+  tab = open_page(link_a)
+  for _ in 0..2 {
+    expect first_panels(tab) == ["Panel 1, open", "Panel 2, undecided", "Panel 3, solid"]
+    expect status(tab) == "27 panels left to decide." and tab.address() == plain
+    expect notices(tab).is_empty()
+    tab.reload()
+  }
+
+  tab.right_click(panel_named(2))
+  tab.reload()
+  expect status(tab) == "26 panels left to decide."
+}
+
+test "a link's wrong marks come too" {
+  tab = open_page("{plain}&marks=suuuuuuuouuusuusuuuuousuuusuosusououuuousu")
+  expect tab.name_of(panel_named(1)) == "Panel 1, solid"
+  expect status(tab) == "28 panels left to decide."
+  tab.press("h")
+  expect status(tab) == "This panel is marked wrongly."
+  expect tab.name_of(css(".hinted")) == "Panel 1, solid"
+}
+
+test "a link changes no shell but its own" {
+  tab = open_page()
+  tab.click(panel_named(1))
+  tab.visit("/?star=dwarf&shell=2&marks=sououoousuouuoouosuuuuouuuuuuuoousuusuuuso")
+  expect read_logbook(tab)
+    == dwarfs("0 solved, 2 begun", ["Shell 1 28 panels left", "Shell 2 24 panels left"])
+  tab.click("Previous shell")
+  expect status(tab) == "28 panels left to decide." and notices(tab).is_empty()
+}
+
+test "marks that don't fit are reported, and the shell opens as its plain link would" {
+  set_time_limit(3m)
+  links = [
+    link_a.first_bytes(link_a.size - 1),
+    "{link_a}u",
+    link_a.replace("marks=o", "marks=x"),
+    "{plain}&marks=ouuuuuuuouuusuusuuuuosouuusuosusououuuousu",
+    "{plain}&marks=",
+    link_a.replace("marks=o", "marks=%ff"),
+  ]
+
+  tab = open_page()
+  for link in links {
+    tab.visit(link)
+    expect (link, notices(tab)) == (link, [misfit])
+    expect tab.is_disabled("Start over") and tab.address() == plain
+    expect read_logbook(tab) == dwarfs("0 solved, 0 begun")
+  }
+
+  expect painted_shell(tab) == givens
+  tab.click(panel_named(1))
+  tab.visit(links[0])
+  expect notices(tab) == [misfit] and status(tab) == "28 panels left to decide."
+}
+
+test "marks are ignored unless the address names both a star and a shell" {
+  set_time_limit(2m)
+  (part, instead) = each(("&shell=1", ""), ("star=dwarf&", ""), ("shell=1", "shell=0"))
+  tab = open_page(link_a.replace(part, instead))
+  expect tab.address() == plain and tab.is_disabled("Start over") and notices(tab).is_empty()
+}
+
+test "a blue giant's link, copied from the keyboard, opens the same in another browser" {
+  set_time_limit(4m)
+  tab = open_page("/?star=giant&shell=1")
+  for _ in 0..6 { tab.press("h") }
+  tab.press("c")
+  link = tab.copied() else ""
+  expect link.cut_text("&marks=").1?.size == 162
+
+  other = open_page(link.replace(site, ""), browser: "other")
+  expect status(other) == "90 panels left to decide."
+  expect saved_giant(other) == saved_giant(tab) and saved_giant(tab).size == 162
+  expect other.texts(css(".tally")) == tab.texts(css(".tally"))
+}
+
+fn saved_giant(tab: BrowserTab) -> List<Mark> {
+  saved = json.decode<Progress>(tab.stored(:unsent, "sun-shell") else "")
+  saved.marks(Choice { star: :giant, number: 1 })
+}
+
+test "Undo brings back the marks that a link replaced, and a notice says so" {
+  tab = open_page()
+  for number in [1, 2] { tab.click(panel_named(number)) }
+  tab.visit(link_a)
+  expect first_panels(tab) == ["Panel 1, open", "Panel 2, undecided", "Panel 3, solid"]
+  expect notices(tab) == [replaced]
+  tab.click("Undo")
+  tab.reload()
+  expect first_panels(tab) == ["Panel 1, solid", "Panel 2, solid", "Panel 3, undecided"]
+}
+
+test "a link that only adds marks has no notice, and another tab on that shell follows it" {
+  set_time_limit(2m)
+  tab = open_page()
+  tab.right_click(panel_named(1))
+  linked = open_page(link_a)
+  expect notices(linked).is_empty() and status(tab) == "27 panels left to decide."
+}
+
+test "a link's marks that couldn't be saved are saved by the next move that has room" {
+  tab = open_page()
+  tab.click(panel_named(2))
+  tab.set_storage_full(true)
+  tab.visit(link_a)
+  expect status(tab) == "27 panels left to decide." and tab.count(role(:alert)) == 1
+  tab.set_storage_full(false)
+  tab.right_click(panel_named(2))
+  tab.reload()
+  expect first_panels(tab) == ["Panel 1, open", "Panel 2, open", "Panel 3, solid"]
+}
+
+test "a shell that had a hint in another browser doesn't read as solved without any" {
+  set_time_limit(3m)
+  phone = open_page(browser: "phone")
+  for key in ["h", "h", "c"] { phone.press(key) }
+  tab = open_page((phone.copied() else "").replace(site, ""))
+  finish(tab)
+  expect verdict(tab) == "Solved"
+  expect read_logbook(tab) == dwarfs("1 solved, 0 begun", ["Shell 1 Solved"])
+}
+
+test "a link that changes nothing, or comes after the solve, leaves the verdict as it was" {
+  set_time_limit(3m)
+  tab = open_page()
+  tab.right_click(panel_named(1))
+  tab.click(panel_named(3))
+  tab.visit(link_a)
+  finish(tab)
+  tab.visit(link_a)
+  expect status(tab) == "27 panels left to decide." and has_tick(tab)
+  expect read_logbook(tab) == dwarfs("1 solved, 0 begun", ["Shell 1 Solved without hints"])
+}
+
+test "a finished link shows its shell, which isn't solved until the player finishes it" {
+  set_time_limit(3m)
+  tab = open_page("{plain}&marks={solution.replace("#", "s")}")
+  for buttons in ["", "Undo,Redo", "Start over,Undo"] {
+    for button in buttons.split(',') {
+      if button != "" { tab.click(button) }
+    }
+
+    expect verdict(tab) == "From a link, so not counted" and not has_tick(tab)
+  }
+
+  tab.reload()
+  expect read_logbook(tab) == dwarfs("0 solved, 1 begun", ["Shell 1 0 panels left"])
+  tab.click("Start over")
+  finish(tab)
+  expect verdict(tab) == "Solved" and has_tick(tab)
 }
