@@ -202,11 +202,20 @@ pub fn open(next: Choice) {
 task note_visit {
   restart on @choice
 
+  linked = if addressed() == @choice { router.query("marks") } else { none }
+  if linked is not none { await wait_for_recovery() }
   @saved.read_again()
   @progress.visit(@choice)
   save()
-  if addressed() == @choice and router.query("marks") is some(letters) { take_up_link(letters) }
+  if linked is some(letters) { take_up_link(letters) }
   router.replace(plain_query(@choice))
+}
+
+// Just after the page opens, what a crash took is put back from IndexedDB, over anything that's
+// been saved since. A read from there takes its turn after that. The limit is in case it never
+// answers.
+fn wait_for_recovery() {
+  await race(() => { _ = await Storage.get_file("sun-shell") }, () => await sleep(3s))
 }
 
 live unchecked = @progress.first_unchecked()
