@@ -56,7 +56,7 @@ pub fn Game.start_over(edit self) {
 
 // Replaces all the marks in one move, even on a solved shell.
 pub fn Game.take_up(edit self, take marks: List<Mark>) {
-  proved require keeps(marks, @puzzle.givens)
+  require fits(marks, @puzzle.givens)
   claim @puzzle == old @puzzle and @marks == marks
 
   @change_to(marks)
