@@ -1,4 +1,5 @@
 """Opens the built site in a real Chromium, for the mishaps that a page test can't cause."""
+import copy
 import functools
 import http.server
 import json
@@ -7,6 +8,9 @@ import shutil
 import signal
 import threading
 import time
+
+ADVICE = "document.querySelector('.advice')?.innerText"
+ROWS = "[...document.querySelectorAll('.shell-row')].map(row => row.textContent)"
 
 
 class QuietHandler(http.server.SimpleHTTPRequestHandler):
@@ -23,7 +27,7 @@ def serve_site(handler_type=QuietHandler):
 
 
 class Chromium:
-    """A browser with one tab. It's killed, as by a crash, at the end of its `with`."""
+    """A browser, and its first tab. It's killed, as by a crash, at the end of its `with`."""
 
     def __init__(self, profile):
         program = os.getenv("CHROME") or os.getenv("CHROME_PATH") or shutil.which("chromium")
@@ -46,16 +50,28 @@ class Chromium:
         )
         os.close(its_input)
         os.close(its_output)
-        self.unread, self.session = b"", {}
+        self.unread, self.session = bytearray(), {}
 
     def __enter__(self):
-        tab = self.call("Target.createTarget", url="about:blank")
-        self.session = self.call("Target.attachToTarget", flatten=True, **tab)
+        self.session = self.open_tab("about:blank").session
         return self
 
     def __exit__(self, *_):
         os.killpg(self.process, signal.SIGKILL)
         os.waitpid(self.process, 0)
+
+    def open_tab(self, address, background=False):
+        """Returns another tab, without waiting for its page."""
+        tab = copy.copy(self)
+        tab.session = {}
+        target = tab.call("Target.createTarget", url=address, background=background)
+        tab.session = tab.call("Target.attachToTarget", flatten=True, **target)
+        return tab
+
+    def quit(self):
+        """Closes the browser properly."""
+        self.call("Browser.close")
+        os.waitid(os.P_PID, self.process, os.WEXITED | os.WNOWAIT)
 
     def call(self, method, **params):
         command = {"id": 1, "method": method, "params": params, **self.session}
@@ -65,9 +81,10 @@ class Chromium:
                 more = os.read(self.answers, 1 << 16)
                 assert more, "Chromium has gone"
                 self.unread += more
-            text, self.unread = self.unread.split(b"\0", 1)
+            text, self.unread[:] = self.unread.split(b"\0", 1)
             message = json.loads(text)
             if "id" in message:
+                assert "result" in message, message
                 return message["result"]
 
     def run(self, script):
@@ -89,4 +106,19 @@ class Chromium:
 
     def visit(self, address):
         self.call("Page.navigate", url=address)
+        self.wait_for_page()
+
+    def wait_for_page(self):
         self.expect_soon("!!document.querySelector('.dial')", True, "the page is drawn")
+
+    def reload(self):
+        self.visit(self.run("location.href"))
+
+    def follow_hints(self, count):
+        for _ in range(2 * count):
+            self.click(".buttons > :last-child")  # This shows a hint, and then follows it.
+
+    def expect_rows(self, rows, what):
+        self.click(".logbook-button")
+        self.expect_soon(ROWS, rows, what)
+        self.click("[aria-label=Close]")

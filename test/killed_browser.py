@@ -3,10 +3,8 @@
 import tempfile
 import time
 
-from chromium import Chromium, serve_site
+from chromium import ADVICE, Chromium, serve_site
 
-ADVICE = "document.querySelector('.advice').innerText"
-ROWS = "[...document.querySelectorAll('.shell-row')].map(row => row.textContent)"
 first_shell = f"{serve_site()}/?star=dwarf&shell=1"
 
 with tempfile.TemporaryDirectory(ignore_cleanup_errors=True) as profile:
@@ -15,8 +13,7 @@ with tempfile.TemporaryDirectory(ignore_cleanup_errors=True) as profile:
 
         # Chromium puts a visit's first writes on disk in five seconds, and later ones in a minute.
         time.sleep(7)
-        for _ in range(2 * 29):
-            browser.click(".buttons > :last-child")  # This shows a hint, and then follows it.
+        browser.follow_hints(29)
         browser.click(".buttons > :nth-child(3)")  # This is Start over.
         browser.click("#clue-0")
         for panel in [0, 9, 33]:
@@ -27,5 +24,4 @@ with tempfile.TemporaryDirectory(ignore_cleanup_errors=True) as profile:
     with Chromium(profile) as browser:
         browser.visit(first_shell)
         browser.expect_soon(ADVICE, "26 panels left to decide.", "after the kill")
-        browser.click(".logbook-button")
-        browser.expect_soon(ROWS, ["Shell 1 Solved with 29 hints"], "the logbook after the kill")
+        browser.expect_rows(["Shell 1 Solved with 29 hints"], "the logbook after the kill")

@@ -4,10 +4,9 @@ import json
 import tempfile
 import time
 
-from chromium import Chromium, QuietHandler, serve_site
+from chromium import ADVICE, Chromium, QuietHandler, serve_site
 
 STANDINGS = "[...document.querySelectorAll('.standing')].map(it => it.textContent)"
-ADVICE = "document.querySelector('.advice').innerText"
 
 # The giants' marks don't fit, but finding that out takes as long as for any that do.
 shells = {"dwarf-2": "#o.o.oo.#.o..oo.o#....o.......oo.#..#...#o"}

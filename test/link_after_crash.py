@@ -3,10 +3,8 @@
 import tempfile
 import time
 
-from chromium import Chromium, serve_site
+from chromium import ADVICE, Chromium, serve_site
 
-ADVICE = "document.querySelector('.advice').innerText"
-ROWS = "[...document.querySelectorAll('.shell-row')].map(row => row.textContent)"
 first_shell = f"{serve_site()}/?star=dwarf&shell=1"
 
 with tempfile.TemporaryDirectory(ignore_cleanup_errors=True) as profile:
@@ -25,9 +23,7 @@ with tempfile.TemporaryDirectory(ignore_cleanup_errors=True) as profile:
 
     with Chromium(profile) as browser:
         browser.visit(f"{first_shell}&marks=ouuuuuuuouuusuusuuuuossuuusuosusououuuousu")
-        browser.click(".logbook-button")
         rows = ["Shell 1 27 panels left", "Shell 2 24 panels left"]
-        browser.expect_soon(ROWS, rows, "the logbook after the kill")
-        browser.click("[aria-label=Close]")
+        browser.expect_rows(rows, "the logbook after the kill")
         browser.click(".buttons > :first-child")  # This is Undo.
         browser.expect_soon(ADVICE, "26 panels left to decide.", "the marks from before the kill")
