@@ -1,7 +1,7 @@
 import json
 import random
 import test_tabs { BrowserTab, TabStorageArea, css, role, wait }
-import ../helpers { givens, open_page, status, store_marks }
+import ../helpers { givens, open_page, settle, status, store_marks }
 import ../rules/marks { parse, spell }
 
 with test_tabs
@@ -294,6 +294,54 @@ test "room that's made by clearing the save doesn't cost the marks that weren't 
   tab.store(:unsent, "sun-shell", none, is_heard: each(true, false))
   tab.click("Next shell")
   expect saved_marks(tab) == "o" + givens[1..]
+}
+
+type Opening = page | reload | tab | next_shell | star | logbook_row | typed_number | unfit_link
+
+fn open_by(tab: BrowserTab, opening: Opening) {
+  match opening {
+    :page => tab.visit("/?star=dwarf&shell=7")
+    :reload => tab.reload()
+    :tab => open_page("/?star=sun&shell=2").close()
+    :next_shell => tab.click("Next shell")
+    :star => tab.click("Yellow sun")
+    :logbook_row => {
+      tab.click("Logbook")
+      tab.press_in(
+        if tab.count(css(".shell-row")) > 0 { css(".shell-row") } else { "Close" },
+        "enter",
+      )
+    }
+    :typed_number => {
+      tab.click("Logbook")
+      tab.type("Go to shell", "9")
+      tab.press_in("Go to shell", "enter")
+    }
+    :unfit_link => tab.visit("/?star=dwarf&shell=3&marks=s")
+  }
+
+  settle()
+}
+
+type Save = nothing | older | current
+
+// A busy tab reads the save as it was when it got busy, so whatever it wrote could erase a move.
+// Any write to this area counts, since Stet then copies all of it for the next crash.
+test "no way of opening a shell writes where the marks are saved" {
+  set_time_limit(4m)
+  tab = open_page()
+  match each(Save.nothing, :older, :current) {
+    :nothing => {}
+    :older => store_marks(tab, "dwarf-1", "o" + givens[1..])
+    :current => tab.click(css("#panel-0"))
+  }
+
+  (keys, save) = (tab.stored_keys(:unsent), tab.stored(:unsent, "sun-shell"))
+  for opening in Opening.all {
+    open_by(tab, opening)
+    expect (opening, tab.stored(:unsent, "sun-shell")) == (opening, save)
+    expect tab.stored_keys(:unsent) == keys
+  }
 }
 
 const damage_notice = "Your saved marks couldn't be read, so the shells start afresh."
