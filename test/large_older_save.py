@@ -24,8 +24,9 @@ for handler in [QuietHandler, NoWorker]:
     with tempfile.TemporaryDirectory(ignore_cleanup_errors=True) as profile:
         with Chromium(profile) as browser:
             browser.visit(site)
+            browser.click("#panel-9")
             key = "Object.keys(localStorage).find(key => key.endsWith('/sun-shell'))"
-            browser.expect_soon(f"!!{key}", True, "the visit is saved")
+            browser.expect_soon(f"!!{key}", True, "there is a save to replace")
             browser.run(f"localStorage.setItem({key}, {json.dumps(older_save)})")
             browser.run("document.querySelector('.dial').remove()")
 

@@ -30,8 +30,8 @@ pub type Standing = begun(left: Size) | solved(Entry) | unchecked
 pub type Cause = hand | history | link
 
 pub type Progress {
+  // The star that an older build last had open, and its number for each, by the star's name.
   last_star: Star = :dwarf,
-  // The number that was last open, by the star's name.
   numbers: Map<Text, Number> = Map(),
   // The marks on each puzzle that has been touched, so that none is lost by looking at another.
   shells: Map<Text, Text> = Map(),
@@ -55,11 +55,6 @@ pub fn Progress.latest(self) -> Choice { @latest_of(@last_star) }
 
 pub fn Progress.latest_of(self, star: Star) -> Choice {
   Choice { star, number: @numbers.get(star.name) else 1 }
-}
-
-pub fn Progress.visit(edit self, choice: Choice) {
-  @last_star = choice.star
-  @numbers[choice.star.name] = choice.number
 }
 
 pub fn Progress.marks(self, choice: Choice) -> List<Mark> {
@@ -262,12 +257,7 @@ pub fn Progress.redone_on(self, newest: Progress, base: Progress) -> Progress {
     }
   }
 
-  Progress {
-    last_star: if newest.last_star == base.last_star { @last_star } else { newest.last_star },
-    numbers: merge(@numbers, newest.numbers, base.numbers),
-    shells: merge(@shells, newest.shells, base.shells),
-    entries,
-  }
+  Progress { ..newest, shells: merge(@shells, newest.shells, base.shells), entries }
 }
 
 // Whether a tab of an older build, which saves no entries, has marked this shell since `base`.
@@ -275,11 +265,7 @@ fn Progress.has_older_marks(self, key: Str, base: Progress) -> Bool {
   not @entries.has(key) and @shells.has(key) and @shells.get(key) != base.shells.get(key)
 }
 
-fn merge<V: Equal + Copy>(
-  ours: Map<Text, V>,
-  newest: Map<Text, V>,
-  base: Map<Text, V>,
-) -> Map<Text, V> {
+fn merge(ours: Map<Text, Text>, newest: Map<Text, Text>, base: Map<Text, Text>) -> Map<Text, Text> {
   var merged = newest
   for key, value in ours {
     before = base.get(key)

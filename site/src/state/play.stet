@@ -11,6 +11,7 @@ import ../rules/hint { Hint, hint_for }
 import ../rules/marks { Mark, fits }
 import ../setter { Star, set_puzzle }
 import ./focus
+import ./visits
 
 // Only `:unsent` outlasts a crash. A save that an older build left in `:local` is its first value.
 live older_save = storage.slot("sun-shell", Progress())
@@ -19,7 +20,8 @@ live older_save = storage.slot("sun-shell", Progress())
 live saved =
   storage.slot("sun-shell", @older_save.value, area: :unsent, on.outside_change: catch_up())
 
-live writer = storage.slot("sun-shell", Progress(), area: :unsent)
+// A slot won't write its default over a damaged save, so this one's isn't the empty save.
+live writer = storage.slot<Progress?>("sun-shell", none, area: :unsent)
 
 // A tab that still has an older build drops the logbook when it saves, and Stet leaves it here.
 live replaced = storage.slot("sun-shell.replaced", Progress(), area: :unsent)
@@ -34,7 +36,7 @@ var has_reported_damage = false
 
 fn addressed() -> Choice? { Choice.read(router.query("star"), router.query("shell")) }
 
-pub var choice = addressed() else @progress.latest()
+pub var choice = addressed() else visits.latest(@progress)
 pub var system = set_puzzle(@choice.star, @choice.number)
 pub var game = Game(@system.puzzle, @progress.marks(@choice))
 pub live is_solved = @game.is_solved()
@@ -143,6 +145,7 @@ fn move(make_move: fn(edit Game), cause: Cause = :hand) -> ignorable Bool {
 
 // This replaces the whole save, so `@saved.read_again()` has to come before any change.
 fn save() {
+  visits.save()
   if @is_damaged {
     report_damage()
   } else if @progress == @last_read and not @writer.has_failed {
@@ -173,7 +176,7 @@ fn catch_up() {
   clear_remarks()
 }
 
-pub fn open_star(star: Star) { open(@progress.latest_of(star)) }
+pub fn open_star(star: Star) { open(visits.latest_of(star, @progress)) }
 
 // Goes on or back by this many puzzles.
 pub fn step(count: Int) {
@@ -189,6 +192,10 @@ pub fn build_another() {
 
 pub fn open(next: Choice) {
   if next == @choice { return }
+
+  // Setting a puzzle takes so long that another tab may have saved by the end, so this goes first.
+  @saved.read_again()
+  if @is_damaged or @writer.has_failed { save() }
   @choice = next
   @system = set_puzzle(next.star, next.number)
   @game = Game(@system.puzzle, @progress.marks(next))
@@ -202,18 +209,18 @@ pub fn open(next: Choice) {
 task note_visit {
   restart on @choice
 
+  visits.note(@choice)
   linked = if addressed() == @choice { router.query("marks") } else { none }
-  if linked is not none { await wait_for_recovery() }
+  if linked is not none or @is_damaged { await wait_for_recovery() }
   @saved.read_again()
-  @progress.visit(@choice)
-  save()
+  if @is_damaged { save() }
   if linked is some(letters) { take_up_link(letters) }
   router.replace(plain_query(@choice))
 }
 
 // Just after the page opens, what a crash took is put back from IndexedDB, over anything that's
-// been saved since. A read from there takes its turn after that. The limit is in case it never
-// answers.
+// been saved since. A read from there takes its turn after that, and lets the tab hear what others
+// saved while it was busy. The limit is in case it never answers.
 fn wait_for_recovery() {
   await race(() => { _ = await Storage.get_file("sun-shell") }, () => await sleep(3s))
 }

@@ -212,9 +212,7 @@ fn compare_saves_with_model(mishaps: [Mishap]) {
       }
       :other_tab_visits(is_heard) => {
         sun += 1
-        var theirs = stored_progress(tab)
-        theirs.visit(Choice { star: :sun, number: sun })
-        tab.store(:unsent, "sun-shell", json.encode(theirs), is_heard: is_heard)
+        tab.store(:local, "last-shell/sun", "{sun}", is_heard: is_heard)
         continue
       }
     }
@@ -225,7 +223,7 @@ fn compare_saves_with_model(mishaps: [Mishap]) {
     }
 
     stored = stored_progress(tab)
-    expect stored.latest_of(:sun).number == sun
+    expect (tab.stored(:local, "last-shell/sun") else "1") == "{sun}"
     for shell in shells {
       opened = Game(set_puzzle(:dwarf, shell.number).puzzle, stored.marks(dwarf(shell.number)))
       expect spell(opened.marks) == spell(shell.stored)
