@@ -1,7 +1,7 @@
 import json
 import random
 import test_tabs { BrowserTab, TabStorageArea, css, role, wait }
-import ../helpers { givens, open_page, settle, status, store_marks }
+import ../helpers { dwarfs, givens, open_page, read_logbook, settle, status, store_marks }
 import ../rules/marks { parse, spell }
 
 with test_tabs
@@ -431,4 +431,29 @@ test "a damaged save is set aside at once, even if an older build's save stands 
   expect tab.is_visible(damage_notice) and tab.stored(:unsent, "sun-shell.unread") == "\{"
   tab.reload()
   expect not tab.is_visible(damage_notice) and tab.name_of(css("#panel-0")) == "Panel 1, open"
+}
+
+fn follow_hints(tab: BrowserTab, count: Int) {
+  for _ in 0..2 * count { tab.press("h") }
+}
+
+fn damage_save(tab: BrowserTab, is_heard: Bool = true) {
+  save = tab.stored(:unsent, "sun-shell") else ""
+  tab.store(:unsent, "sun-shell", save.first_bytes(save.size - 1), is_heard: is_heard)
+}
+
+test "an open tab's marks outlast a damaged save that another tab sets aside" {
+  set_time_limit(3m)
+  first = open_page()
+  follow_hints(first, 3)
+  first.click("Next shell")
+  follow_hints(first, 4)
+  damage_save(first, is_heard: each(true, false))
+
+  second = open_page("/?star=sun&shell=1")
+  expect second.is_visible(damage_notice)
+  kept = dwarfs("0 solved, 2 begun", ["Shell 1 26 panels left", "Shell 2 21 panels left"])
+  expect read_logbook(first) == kept
+  for tab in [first, second] { tab.reload() }
+  for tab in [first, second] { expect read_logbook(tab) == kept }
 }
