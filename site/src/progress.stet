@@ -207,6 +207,9 @@ pub fn Progress.first_unchecked(self) -> Choice? {
 // Makes this tab's changes to the save `base` again, on the `newest` one. Where another tab has
 // changed the same thing, its version wins, but the logbook has what both tabs have done.
 pub fn Progress.redone_on(self, newest: Progress, base: Progress) -> Progress {
+  // Whatever has become of the save, this tab loses no shell.
+  claim every key, _ in @shells { result.shells.has(key) }
+
   // Nothing that another tab has saved is erased.
   claim every key, marks in newest.shells {
     if base.shells.get(key) != marks { result.shells.get(key) == marks }

@@ -144,3 +144,30 @@ test "two tabs agree with a plain model of solves and hints" (deeds: List<(Bool,
     expect entry.is_linked == known.is_linked
   }
 }
+
+// Damage, a crash and a tab that writes what it read too long ago all put the save back in time.
+test "no earlier save takes anything back, though another tab has played on from it" (
+  moves: List<(FewNumbers, Stage, Bool)>,
+  lost: u8,
+) {
+  var progress = Progress(), saves = List.filled(1, Progress())
+  for (number, stage, has_hint) in moves {
+    if has_hint {
+      progress.count_hint(Choice { ..first, number }, cube_puzzle())
+    }
+
+    progress.record(Choice { ..first, number }, cube_at(stage))
+    saves.push(progress)
+  }
+
+  other = Choice { star: :sun, number: 1 }
+  var theirs = copy saves[Int(lost) % saves.size]
+  theirs.record(other, cube_at(:begun))
+  both = progress.redone_on(json.decode<Progress>(json.encode(theirs)), progress)
+  expect both.marks(other) == theirs.marks(other)
+  for number in 1..=3 {
+    choice = Choice { ..first, number }
+    expect both.marks(choice) == progress.marks(choice)
+    expect both.entry_for(choice, cube_puzzle()) == progress.entry_for(choice, cube_puzzle())
+  }
+}

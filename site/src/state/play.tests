@@ -1,7 +1,7 @@
 import json
 import random
-import test_tabs { BrowserTab, TabStorageArea, css, role, wait }
-import ../helpers { dwarfs, givens, open_page, read_logbook, settle, status, store_marks }
+import test_tabs { BrowserTab, TabStorageArea, css, open_blank_tab, role, wait }
+import ../helpers { dwarfs, finish, givens, open_page, read_logbook, settle, status, store_marks }
 import ../rules/marks { parse, spell }
 
 with test_tabs
@@ -456,4 +456,36 @@ test "an open tab's marks outlast a damaged save that another tab sets aside" {
   expect read_logbook(first) == kept
   for tab in [first, second] { tab.reload() }
   for tab in [first, second] { expect read_logbook(tab) == kept }
+}
+
+type Setback = damage | damage_over_older_save | save_of_nothing | earlier_save
+
+test "an open tab puts back its marks, solves and hints, however the save lost them" {
+  set_time_limit(5m)
+  setback = each(Setback.damage, :damage_over_older_save, :save_of_nothing, :earlier_save)
+  tab = open_blank_tab()
+  if setback == :damage_over_older_save {
+    tab.store(:local, "sun-shell", json.fill(`{"shells": {"dwarf-1": ?}}`, givens))
+  }
+
+  first = open_page()
+  first.click(css("#panel-0"))
+  earlier = first.stored(:unsent, "sun-shell")
+  first.click(css("#panel-9"))
+  first.click("Next shell")
+  follow_hints(first, 1)
+  finish(first, 2)
+  match setback {
+    :damage | :damage_over_older_save => damage_save(first, is_heard: false)
+    :save_of_nothing => first.store(:unsent, "sun-shell", json.encode(Progress()))
+    :earlier_save => first.store(:unsent, "sun-shell", earlier)
+  }
+
+  second = open_page("/?star=dwarf&shell=2")
+  expect first.is_enabled("Undo")
+  first.close()
+  second.reload()
+  expect read_logbook(second)
+    == dwarfs("1 solved, 1 begun", ["Shell 1 27 panels left", "Shell 2 Solved with 1 hint"])
+  expect second.is_visible("Build another")
 }
