@@ -37,6 +37,15 @@ pub fn Entry.joined(self, other: Entry) -> Entry {
   }
 }
 
+// Whether joining `other` would tell this entry nothing more of how the shell was played.
+pub fn Entry.covers(self, other: Entry) -> Bool {
+  claim result == remembers(self, other)
+
+  both = @joined(other)
+  (both.is_solved, both.hints) == (@is_solved, @hints)
+    and (@hints is none or both.is_linked == @is_linked)
+}
+
 // How a solved shell reads.
 pub fn Entry.verdict(self) -> Text {
   claim (result == "Solved without hints") == (@hints == 0 and not @is_linked)

@@ -37,6 +37,10 @@ pub type Progress {
   shells: Map<Text, Text> = Map(),
   // The logbook, by the same keys. A shell that has marks but no entry is from an older build.
   entries: Map<Text, Entry> = Map(),
+  // How many moves each shell has had, which tells its later marks from its earlier ones.
+  moves: Map<Text, Size> = Map(),
+  // An older build counts none, and drops both of these fields when it saves.
+  counts_moves: Bool = false,
 }
   // Nothing that a tab does forgets a solve or a hint.
   claim every method { remembers_all(self, old self) }
@@ -49,7 +53,10 @@ spec fn remembers_all(later: Progress, progress: Progress) -> Bool {
 
 pub Progress is Json
 
-pub fn Progress.new() -> Progress { Progress {} }
+pub fn Progress.new() -> Progress { Progress { counts_moves: true } }
+
+// An older build's save, as what came before every move, and not as another tab's latest work.
+pub fn Progress.as_start(self) -> Progress { Progress { ..self, counts_moves: true } }
 
 pub fn Progress.latest(self) -> Choice { @latest_of(@last_star) }
 
@@ -61,7 +68,12 @@ pub fn Progress.marks(self, choice: Choice) -> List<Mark> {
   parse(@shells.get(choice.key()) else "")
 }
 
-fn Progress.keep(edit self, choice: Choice, marks: [Mark]) { @shells[choice.key()] = spell(marks) }
+fn Progress.moves_on(self, key: Str) -> Size { @moves.get(key) else 0 }
+
+fn Progress.keep(edit self, choice: Choice, marks: [Mark]) {
+  @moves[choice.key()] = @moves_on(choice.key()) + 1
+  @shells[choice.key()] = spell(marks)
+}
 
 // The shell's entry, once its saved marks have been checked against its puzzle.
 pub fn Progress.entry_for(self, choice: Choice, puzzle: Puzzle) -> Entry {
@@ -204,15 +216,39 @@ pub fn Progress.first_unchecked(self) -> Choice? {
   none
 }
 
-// Makes this tab's changes to the save `base` again, on the `newest` one. Where another tab has
-// changed the same thing, its version wins, but the logbook has what both tabs have done.
+// Whether this save has lost a shell that `base` had, or has it as it was before some of its moves.
+fn Progress.is_behind(self, key: Str, base: Progress) -> Bool {
+  base.shells.has(key)
+    and (not @shells.has(key) or (@counts_moves and @moves_on(key) < base.moves_on(key)))
+}
+
+// Whether this save lacks any mark, solve or hint that was saved before it.
+pub fn Progress.has_lost(self, earlier: Progress) -> Bool {
+  claim result == (not remembers_all(self, earlier) or any key: Text { @is_behind(key, earlier) })
+
+  earlier.shells.any((key, _) => @is_behind(key, earlier))
+    or earlier.entries.any((key, entry) => not (@entries.get(key)?.covers(entry) else false))
+}
+
+// Makes this tab's changes to the save `base` again, on the `newest` one, and puts back whatever
+// that has lost. Where another tab has changed the same shell, its version wins, but the logbook
+// has what both tabs have done.
 pub fn Progress.redone_on(self, newest: Progress, base: Progress) -> Progress {
   // Whatever has become of the save, this tab loses no shell.
   claim every key, _ in @shells { result.shells.has(key) }
 
-  // Nothing that another tab has saved is erased.
+  // Nor does a save that has fewer of a shell's moves take any back.
+  claim every key, marks in @shells {
+    if newest.counts_moves and base.shells.has(key) and newest.moves_on(key) < base.moves_on(key) {
+      result.shells.get(key) == marks and result.moves_on(key) >= @moves_on(key)
+    }
+  }
+
+  // Nothing that another tab has saved since is erased.
   claim every key, marks in newest.shells {
-    if base.shells.get(key) != marks { result.shells.get(key) == marks }
+    if base.shells.get(key) != marks and not newest.is_behind(key, base) {
+      result.shells.get(key) == marks
+    }
   }
 
   // Nor are this tab's unsaved marks, unless another tab has saved that same shell.
@@ -223,9 +259,11 @@ pub fn Progress.redone_on(self, newest: Progress, base: Progress) -> Progress {
     }
   }
 
-  // A shell that this tab hasn't changed is just as it's saved.
+  // A shell that this tab hasn't changed, and the save hasn't lost, is just as it's saved.
   claim every key: Text {
-    if @shells.get(key) == base.shells.get(key) { result.shells.get(key) == newest.shells.get(key) }
+    if @shells.get(key) == base.shells.get(key) and not newest.is_behind(key, base) {
+      result.shells.get(key) == newest.shells.get(key)
+    }
   }
 
   // Whichever version wins, neither tab's solves or hints are forgotten.
@@ -260,22 +298,28 @@ pub fn Progress.redone_on(self, newest: Progress, base: Progress) -> Progress {
     }
   }
 
-  Progress { ..newest, shells: merge(@shells, newest.shells, base.shells), entries }
+  var shells = newest.shells, moves = newest.moves_after(base)
+  for key, marks in @shells {
+    if newest.has_news(key, base) { continue }
+    shells[key] = marks
+    if @moves_on(key) > (moves.get(key) else 0) { moves[key] = @moves_on(key) }
+  }
+
+  Progress { ..newest, shells, entries, moves, counts_moves: true }
+}
+
+// Whether another tab has marked this shell since `base`.
+fn Progress.has_news(self, key: Str, base: Progress) -> Bool {
+  @shells.has(key) and @shells.get(key) != base.shells.get(key) and not @is_behind(key, base)
 }
 
 // Whether a tab of an older build, which saves no entries, has marked this shell since `base`.
 fn Progress.has_older_marks(self, key: Str, base: Progress) -> Bool {
-  not @entries.has(key) and @shells.has(key) and @shells.get(key) != base.shells.get(key)
+  not @entries.has(key) and @has_news(key, base)
 }
 
-fn merge(ours: Map<Text, Text>, newest: Map<Text, Text>, base: Map<Text, Text>) -> Map<Text, Text> {
-  var merged = newest
-  for key, value in ours {
-    before = base.get(key)
-    if before != value and (not newest.has(key) or newest.get(key) == before) {
-      merged[key] = value
-    }
-  }
-
-  merged
+// Each shell's count of moves. Whatever an older build has done to one since `base` is one move.
+fn Progress.moves_after(self, base: Progress) -> Map<Text, Size> {
+  if @counts_moves { return @moves }
+  Map.of(@shells.keys(), key => (key, base.moves_on(key) + Int(@has_news(key, base))))
 }

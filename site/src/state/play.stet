@@ -17,8 +17,12 @@ import ./visits
 live older_save = storage.slot("sun-shell", Progress())
 
 // A slot stops following other tabs once its save has failed. So one reads, and another writes.
-live saved =
-  storage.slot("sun-shell", @older_save.value, area: :unsent, on.outside_change: catch_up())
+live saved = storage.slot(
+  "sun-shell",
+  @older_save.value.as_start(),
+  area: :unsent,
+  on.outside_change: catch_up(),
+)
 
 // A slot won't write its default over a damaged save, so this one's isn't the empty save.
 live writer = storage.slot<Progress?>("sun-shell", none, area: :unsent)
@@ -26,9 +30,11 @@ live writer = storage.slot<Progress?>("sun-shell", none, area: :unsent)
 // A tab that still has an older build drops the logbook when it saves, and Stet leaves it here.
 live replaced = storage.slot("sun-shell.replaced", Progress(), area: :unsent)
 
-// The save as it was last read, and the same with whatever this tab hasn't yet managed to save.
-var last_read = @saved.value
-pub var progress = @replaced.value.redone_on(@saved.value, @replaced.value)
+// All that's known to have been saved, even if storage has since lost it.
+var last_saved = @replaced.value.redone_on(@saved.value, @replaced.value)
+
+// The same, with whatever this tab hasn't yet managed to save.
+pub var progress = @last_saved
 
 // An older build's save only counts until there's one of this build's.
 live is_damaged = @saved.is_unreadable or (@saved.found is none and @older_save.is_unreadable)
@@ -148,7 +154,7 @@ fn save() {
   visits.save()
   if @is_damaged {
     report_damage()
-  } else if @progress == @last_read and not @writer.has_failed {
+  } else if @progress == @saved.value and not @writer.has_failed {
     return
   }
 
@@ -164,12 +170,18 @@ fn report_damage() {
   toasts.show(text, kind: :warning, duration: 0s)
 }
 
-// Takes up the marks that another tab has made. Undo starts afresh, or it would erase them.
+// Follows the save, and puts back what it has lost. One that's damaged or gone waits for a move.
 fn catch_up() {
+  take_in(@saved.value)
+  if @saved.found is some(found) and found.has_lost(@last_saved) { save() }
+}
+
+// Takes up the marks that another tab has made. Undo starts afresh, or it would erase them.
+fn take_in(newest: Progress) {
   // The game may outlast the marks that it was opened from, which may be an older build's.
   @progress.check(@choice, @system.puzzle)
-  @progress = @progress.redone_on(@saved.value, @last_read)
-  @last_read = @saved.value
+  @progress = @progress.redone_on(newest, @last_saved)
+  @last_saved = @last_saved.redone_on(newest, @last_saved)
   marks = @progress.marks(@choice)
   if marks.is_empty() or marks == @game.marks { return }
   @game = Game(@system.puzzle, marks)
