@@ -2,10 +2,11 @@ import json
 import test_tabs { BrowserTab, css, role, wait }
 import ../helpers {
   board, camera_of, dwarfs, finish, givens, has_tick, link_a, notices, open_page, painted_shell,
-  panel_named, read_logbook, solution, status, verdict,
+  panel_named, read_logbook, settle, solution, status, verdict,
 }
 import ../progress { Choice, Progress }
 import ../rules/marks { Mark }
+import ../setter { set_puzzle }
 
 with test_tabs
 
@@ -223,4 +224,67 @@ test "a finished link shows its shell, which isn't solved until the player finis
   tab.click("Start over")
   finish(tab)
   expect verdict(tab) == "Solved" and has_tick(tab)
+}
+
+const question = "This link would replace your marks on this shell."
+const two_left = "2 panels left to decide."
+
+// Marks all of the first shell rightly, but for Azure's Panels 1 and 2.
+fn nearly_finish() -> BrowserTab {
+  tab = open_page()
+  finish(tab, leave_out: set_puzzle(:dwarf, 1).puzzle.plan.bands[0].panels[..2])
+  tab
+}
+
+test "a link that would replace my marks changes nothing until I answer, and Escape keeps mine" {
+  set_time_limit(3m)
+  first = nearly_finish()
+  save = first.stored(:unsent, "sun-shell")
+  tab = open_page(link_a)
+  for _ in 0..2 {
+    expect tab.is_visible(question) and tab.is_focused("Keep mine") and tab.address() == link_a
+    for key in ["h", "n", "l", "ctrl+z"] { tab.press(key) }
+    expect status(tab) == two_left and status(first) == two_left
+    expect tab.texts(css(".dial .title")) == ["Azure"] and tab.count(css("dialog")) == 1
+    tab.reload()
+  }
+
+  tab.press("escape")
+  expect status(tab) == two_left and tab.address() == plain and not tab.is_visible(question)
+  expect tab.stored(:unsent, "sun-shell") == save
+  for number in [1, 2] { tab.right_click(panel_named(number)) }
+  expect verdict(tab) == "Solved without hints"
+}
+
+test "on a small phone the question is in view, and using the link's marks is one move" {
+  set_time_limit(3m)
+  first = nearly_finish()
+  tab = open_page()
+  tab.resize(360, 640)
+  tab.visit(link_a)
+  settle()
+  for target in [css("dialog"), "Keep mine", "Use the link's"] {
+    box = tab.bounding_box(target)
+    expect box.x >= 0.0 and box.x + box.width <= 360.0
+    expect box.y >= 0.0 and box.y + box.height <= 640.0
+  }
+
+  tab.click("Use the link's")
+  expect status(tab) == "27 panels left to decide." and status(first) == status(tab)
+  expect notices(tab).is_empty() and tab.address() == plain
+  wait(1s)
+  tab.click("Undo")
+  expect status(tab) == two_left
+  tab.click("Redo")
+  tab.visit(link_a)
+  expect status(tab) == "27 panels left to decide." and not tab.is_visible(question)
+}
+
+test "after Keep mine, the shell and the logbook have the mark that the link would have changed" {
+  tab = open_page()
+  tab.click(panel_named(1))
+  tab.visit(link_a)
+  tab.click("Keep mine")
+  expect first_panels(tab) == ["Panel 1, solid", "Panel 2, undecided", "Panel 3, undecided"]
+  expect read_logbook(tab) == dwarfs("0 solved, 1 begun", ["Shell 1 28 panels left"])
 }
