@@ -1,8 +1,11 @@
 // Windows in the Sun Shell. README.md says what's in each folder.
 import icons { Icon }
 import site
+import widgets/dialog
 import widgets/shortcuts
 import widgets/toasts { ToastList }
+import ./rules/game { Game }
+import ./rules/marks { keeps }
 import ./state/keys
 import ./state/play
 import ./state/sharing
@@ -17,6 +20,11 @@ import ./views/share { CopyLink, UncopiedLink }
 import ./views/sky { Sky }
 
 const config = site.Config { base: "./" }
+
+// No link takes away or changes a mark, unless the player has agreed.
+claim before Game.take_up(shown, linked) {
+  keeps(linked, shown.marks) or dialog.confirm returned true
+}
 
 view Page() {
   var listener = shortcuts.Listener()
