@@ -87,6 +87,10 @@ h1 { margin: 0 auto 0 0; font-size: 1.35rem; font-weight: 500; letter-spacing: 0
 
 figcaption { order: -1; margin: 0; color: var(--faint-ink); font-size: 0.8rem }
 
+/* A link's question hangs from the top, to leave the marks that it asks about in view. */
+dialog.confirm { margin-top: 0.5rem; border: 1px solid var(--line); background: #12172b }
+.confirm-buttons button { min-height: 2.75rem }
+
 /* A notice goes under the planets, where it covers no panel. */
 @media (width >= 66rem) {
   .toasts { --toasts-inset: auto auto 1rem 1rem }

@@ -23,6 +23,8 @@ with tempfile.TemporaryDirectory(ignore_cleanup_errors=True) as profile:
 
     with Chromium(profile) as browser:
         browser.visit(f"{first_shell}&marks=ouuuuuuuouuusuusuuuuossuuusuosusououuuousu")
+        browser.expect_soon("!!document.querySelector('dialog')", True, "the link asks first")
+        browser.click("dialog .danger")  # This is Use the link's.
         rows = ["Shell 1 27 panels left", "Shell 2 24 panels left"]
         browser.expect_rows(rows, "the logbook after the kill")
         browser.click(".buttons > :first-child")  # This is Undo.

@@ -65,6 +65,7 @@ view Page() {
     if keys.is_help_open { <Help/> }
     if keys.is_logbook_open { <Logbook/> }
     if sharing.uncopied is some(address) { <UncopiedLink address={address}/> }
+    <dialog.ConfirmDialog/>
     <ToastList/>
   </div>
 }

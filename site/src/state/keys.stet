@@ -46,8 +46,8 @@ pub fn show_logbook(is_open: Bool) { @is_logbook_open = is_open }
 pub const arrow_turn = 0.4
 
 pub fn obey(order: Order, is_repeat: Bool) {
-  // A dialog keeps its keys to itself, but not once the row that had the focus has gone.
-  if @is_logbook_open { return }
+  // A dialog keeps its keys to itself, but only while the focus is in it.
+  if @is_logbook_open or play.is_asking { return }
 
   planets = play.system.orbits.size
   match order {

@@ -2,6 +2,7 @@
 import router
 import storage
 import worker
+import widgets/dialog
 import widgets/toasts
 import ../link { plain_query, read_marks }
 import ../logbook { has_unsolved, next_unsolved }
@@ -127,10 +128,26 @@ fn take_up_link(letters: Str) {
   }
 
   if not fits(marks, @game.marks) {
-    toasts.show("The link's marks replaced yours. Undo brings yours back.", duration: 15s)
+    if await ask_about_link() { move(game => game.take_up(marks), cause: :link) }
+  } else {
+    // The move reads the save again, so it has the last word on whether the link only adds marks.
+    move(game => if fits(marks, game.marks) { game.take_up(marks) }, cause: :link)
   }
+}
 
-  move(game => game.take_up(marks), cause: :link)
+pub var is_asking = false
+
+fn ask_about_link() -> Bool {
+  @is_asking = true
+  is_agreed = await dialog.confirm(
+    "This link would replace your marks on this shell.",
+    accept: "Use the link's",
+    decline: "Keep mine",
+    is_destructive: true,
+  )
+
+  @is_asking = false
+  is_agreed
 }
 
 // The whole shell is saved, so a move starts from the newest save, even if this tab missed it.
@@ -217,7 +234,7 @@ pub fn open(next: Choice) {
 }
 
 // The address names the puzzle, so that it can be sent to a friend. It doesn't keep a link's marks,
-// or a reload would undo later moves.
+// or a reload would undo later moves, but it has them until the player has answered for them.
 task note_visit {
   restart on @choice
 
@@ -226,7 +243,7 @@ task note_visit {
   if linked is not none or @is_damaged { await wait_for_recovery() }
   @saved.read_again()
   if @is_damaged { save() }
-  if linked is some(letters) { take_up_link(letters) }
+  if linked is some(letters) { await take_up_link(letters) }
   router.replace(plain_query(@choice))
 }
 

@@ -2,7 +2,7 @@ import json
 import test_tabs { BrowserTab, css, role, wait }
 import ../helpers {
   board, camera_of, dwarfs, finish, givens, has_tick, link_a, notices, open_page, painted_shell,
-  panel_named, read_logbook, settle, solution, status, verdict,
+  panel_named, read_logbook, settle, solution, status, store_marks, verdict,
 }
 import ../progress { Choice, Progress }
 import ../rules/marks { Mark }
@@ -65,7 +65,6 @@ test "the button is big enough for a finger, and covers no panel on any screen" 
 
 const plain = "/?star=dwarf&shell=1"
 const misfit = "The marks in that link don't fit this shell."
-const replaced = "The link's marks replaced yours. Undo brings yours back."
 
 fn first_panels(tab: BrowserTab) -> List<Text> {
   [1, 2, 3].map(number => Text(tab.name_of(panel_named(number)).cut_text(", crossed").0))
@@ -155,22 +154,27 @@ fn saved_giant(tab: BrowserTab) -> List<Mark> {
   saved.marks(Choice { star: :giant, number: 1 })
 }
 
-test "Undo brings back the marks that a link replaced, and a notice says so" {
+test "Undo brings back the marks that the shell had when I agreed to the link" {
+  set_time_limit(2m)
   tab = open_page()
-  for number in [1, 2] { tab.click(panel_named(number)) }
+  tab.click(panel_named(1))
   tab.visit(link_a)
+  store_marks(tab, "dwarf-1", "##" + givens[2..], is_heard: each(true, false))
+  tab.click("Use the link's")
   expect first_panels(tab) == ["Panel 1, open", "Panel 2, undecided", "Panel 3, solid"]
-  expect notices(tab) == [replaced]
+  expect notices(tab).is_empty()
+  wait(1s)
   tab.click("Undo")
   tab.reload()
-  expect first_panels(tab) == ["Panel 1, solid", "Panel 2, solid", "Panel 3, undecided"]
+  expect painted_shell(tab) == "##" + givens[2..]
 }
 
-test "a link that only adds marks has no notice, and another tab on that shell follows it" {
+test "a link that only adds marks has no question, and another tab on that shell follows it" {
   set_time_limit(2m)
   tab = open_page()
   tab.right_click(panel_named(1))
   linked = open_page(link_a)
+  expect not linked.is_visible(question) and linked.address() == plain
   expect notices(linked).is_empty() and status(tab) == "27 panels left to decide."
 }
 
@@ -179,6 +183,7 @@ test "a link's marks that couldn't be saved are saved by the next move that has 
   tab.click(panel_named(2))
   tab.set_storage_full(true)
   tab.visit(link_a)
+  tab.click("Use the link's")
   expect status(tab) == "27 panels left to decide." and tab.count(role(:alert)) == 1
   tab.set_storage_full(false)
   tab.right_click(panel_named(2))
@@ -204,6 +209,7 @@ test "a link that changes nothing, or comes after the solve, leaves the verdict 
   tab.visit(link_a)
   finish(tab)
   tab.visit(link_a)
+  tab.click("Use the link's")
   expect status(tab) == "27 panels left to decide." and has_tick(tab)
   expect read_logbook(tab) == dwarfs("1 solved, 0 begun", ["Shell 1 Solved without hints"])
 }
