@@ -294,3 +294,26 @@ test "after Keep mine, the shell and the logbook have the mark that the link wou
   expect first_panels(tab) == ["Panel 1, solid", "Panel 2, undecided", "Panel 3, undecided"]
   expect read_logbook(tab) == dwarfs("0 solved, 1 begun", ["Shell 1 28 panels left"])
 }
+
+test "a link doesn't replace a mark that's waiting for room in another tab" {
+  set_time_limit(2m)
+  tab = open_page()
+  tab.set_storage_full(true)
+  tab.click(panel_named(1))
+  tab.set_storage_full(false)
+  linked = open_page(link_a)
+  expect first_panels(tab) == ["Panel 1, solid", "Panel 2, undecided", "Panel 3, undecided"]
+  tab.click(panel_named(2))
+  expect first_panels(linked) == ["Panel 1, solid", "Panel 2, solid", "Panel 3, undecided"]
+}
+
+test "a link that finds the save damaged asks about the marks that an open tab still has" {
+  set_time_limit(2m)
+  tab = open_page()
+  tab.click(panel_named(1))
+  tab.store(:unsent, "sun-shell", "\{")
+  linked = open_page(link_a)
+  wait(1s)
+  expect linked.is_visible(question)
+  for it in [tab, linked] { expect status(it) == "28 panels left to decide." }
+}
