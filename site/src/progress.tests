@@ -171,3 +171,41 @@ test "no earlier save takes anything back, though another tab has played on from
     expect both.entry_for(choice, cube_puzzle()) == progress.entry_for(choice, cube_puzzle())
   }
 }
+
+// The link's tab read the save before these moves, so it had no reason to ask.
+test "a link that knew nothing of a tab's moves takes away none of its marks" (
+  before: List<Stage>,
+  moves: List<Stage>,
+  are_saved: Bool,
+) {
+  var seen = Progress()
+  for stage in before { seen.record(first, cube_at(stage)) }
+  var mine = copy seen, linked = copy seen
+  for stage in moves { mine.record(first, cube_at(stage)) }
+  for stage in Stage.all {
+    shown = Game(cube_puzzle(), linked.marks(first)).marks
+    if not fits(parse(stage.marks), shown) or parse(stage.marks) == shown { continue }
+    linked.record(first, cube_at(stage), cause: :link)
+    both = mine.redone_on(linked, if are_saved { mine } else { seen })
+    expect fits(both.marks(first), Game(cube_puzzle(), mine.marks(first)).marks)
+    if moves.is_empty() { expect both.marks(first) == linked.marks(first) }
+
+    // Nor does the earlier save take the link's marks away again.
+    expect linked.redone_on(seen, linked).marks(first) == linked.marks(first)
+  }
+}
+
+test "marks that were waiting for room are news to a tab that has marked and unmarked that shell" (
+  undone: u8,
+) {
+  var base = Progress()
+  base.record(first, cube_at(:begun))
+  var ours = copy base, theirs = copy base
+  ours.record(first, cube_at(:cleared))
+  for _ in 0..undone % 3 {
+    for stage in [Stage.wrong, :begun] { theirs.record(first, cube_at(stage)) }
+  }
+
+  saved = ours.redone_on(theirs, base)
+  expect theirs.redone_on(saved, theirs).marks(first) == parse(Stage.cleared.marks)
+}
