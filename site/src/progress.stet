@@ -37,7 +37,8 @@ pub type Progress {
   shells: Map<Text, Text> = Map(),
   // The logbook, by the same keys. A shell that has marks but no entry is from an older build.
   entries: Map<Text, Entry> = Map(),
-  // How many moves each shell has had, which tells its later marks from its earlier ones.
+  // How many moves each shell has had, which tells its later marks from its earlier ones. A link
+  // that only adds marks isn't counted, so that it can't win over a move that it didn't see.
   moves: Map<Text, Size> = Map(),
   // An older build counts none, and drops both of these fields when it saves.
   counts_moves: Bool = false,
@@ -70,9 +71,12 @@ pub fn Progress.marks(self, choice: Choice) -> List<Mark> {
 
 fn Progress.moves_on(self, key: Str) -> Size { @moves.get(key) else 0 }
 
-fn Progress.keep(edit self, choice: Choice, marks: [Mark]) {
-  @moves[choice.key()] = @moves_on(choice.key()) + 1
-  @shells[choice.key()] = spell(marks)
+fn Progress.keep(edit self, choice: Choice, marks: [Mark]) { @shells[choice.key()] = spell(marks) }
+
+// Whether both have a shell, and this has every mark on it that `other` has.
+fn Progress.has_all_of(self, key: Str, other: Progress) -> Bool {
+  (some(ours), some(theirs)) = (@shells.get(key), other.shells.get(key)) else return false
+  fits(parse(ours), parse(theirs))
 }
 
 // The shell's entry, once its saved marks have been checked against its puzzle.
@@ -114,6 +118,7 @@ pub fn Progress.record(edit self, choice: Choice, game: Game, cause: Cause = :ha
   spec is_finished = cause == :hand and game.puzzle.plan.is_solution(game.marks)
   claim changes_only(choice, self, old self)
   claim @shells.get(choice.key()) == spell(game.marks)
+  claim cause == :link or @moves_on(choice.key()) == old @moves_on(choice.key()) + 1
   claim @entries.get(choice.key()) is some(entry)
     and entry.is_solved == (before.is_solved or is_finished)
     and entry.is_linked == (before.is_linked or (cause == :link and not before.is_solved))
@@ -131,6 +136,10 @@ pub fn Progress.record(edit self, choice: Choice, game: Game, cause: Cause = :ha
   if cause == :link and not entry.is_solved { entry.is_linked = true }
   if cause == :hand and game.is_solved() { entry.is_solved = true }
   @entries[choice.key()] = entry
+  if cause != :link or not fits(game.marks, Game(game.puzzle, @marks(choice)).marks) {
+    @moves[choice.key()] = @moves_on(choice.key()) + 1
+  }
+
   @keep(choice, game.marks)
 }
 
@@ -216,10 +225,20 @@ pub fn Progress.first_unchecked(self) -> Choice? {
   none
 }
 
-// Whether this save has lost a shell that `base` had, or has it as it was before some of its moves.
+// Whether this save has lost a shell that `base` had, or has it from before a move or a link.
 fn Progress.is_behind(self, key: Str, base: Progress) -> Bool {
-  base.shells.has(key)
-    and (not @shells.has(key) or (@counts_moves and @moves_on(key) < base.moves_on(key)))
+  marks = base.shells.get(key) else return false
+  if not @shells.has(key) { return true }
+  if not @counts_moves { return false }
+  if @moves_on(key) != base.moves_on(key) { return @moves_on(key) < base.moves_on(key) }
+  @shells.get(key) != marks and base.has_all_of(key, self)
+}
+
+// Whether a link, which nobody was asked about, would cost this tab a mark that it hasn't saved.
+fn Progress.is_overrun(self, key: Str, newest: Progress, base: Progress) -> Bool {
+  newest.counts_moves
+    and newest.moves_on(key) <= base.moves_on(key) < @moves_on(key)
+    and not newest.has_all_of(key, self)
 }
 
 // Whether this save lacks any mark, solve or hint that was saved before it.
@@ -244,10 +263,25 @@ pub fn Progress.redone_on(self, newest: Progress, base: Progress) -> Progress {
     }
   }
 
-  // Nothing that another tab has saved since is erased.
+  // Another tab's move is never erased.
+  claim every key, marks in newest.shells {
+    if base.shells.get(key) != marks
+        and (not newest.counts_moves or newest.moves_on(key) > base.moves_on(key)) {
+      result.shells.get(key) == marks
+    }
+  }
+
+  // Nor is anything else that it has saved since, but for a link that overran a mark here.
   claim every key, marks in newest.shells {
     if base.shells.get(key) != marks and not newest.is_behind(key, base) {
-      result.shells.get(key) == marks
+      result.shells.get(key) == marks or @is_overrun(key, newest, base)
+    }
+  }
+
+  // Where no other tab has made a move, every mark of this tab's unsaved moves is kept.
+  claim every key, marks in @shells {
+    if newest.counts_moves and newest.moves_on(key) <= base.moves_on(key) < @moves_on(key) {
+      result.shells.get(key) is some(kept) and keeps(parse(kept), parse(marks))
     }
   }
 
@@ -261,7 +295,9 @@ pub fn Progress.redone_on(self, newest: Progress, base: Progress) -> Progress {
 
   // A shell that this tab hasn't changed, and the save hasn't lost, is just as it's saved.
   claim every key: Text {
-    if @shells.get(key) == base.shells.get(key) and not newest.is_behind(key, base) {
+    if @shells.get(key) == base.shells.get(key)
+        and @moves_on(key) == base.moves_on(key)
+        and not newest.is_behind(key, base) {
       result.shells.get(key) == newest.shells.get(key)
     }
   }
@@ -300,12 +336,19 @@ pub fn Progress.redone_on(self, newest: Progress, base: Progress) -> Progress {
 
   var shells = newest.shells, moves = newest.moves_after(base)
   for key, marks in @shells {
-    if newest.has_news(key, base) { continue }
+    if newest.wins(key, self, base) { continue }
     shells[key] = marks
-    if @moves_on(key) > (moves.get(key) else 0) { moves[key] = @moves_on(key) }
+
+    // This tab's unsaved moves come after any that other tabs have made and taken back.
+    count = @moves_on(key) + max((moves.get(key) else 0) - base.moves_on(key), 0)
+    if count > 0 { moves[key] = count }
   }
 
   Progress { ..newest, shells, entries, moves, counts_moves: true }
+}
+
+fn Progress.wins(self, key: Str, ours: Progress, base: Progress) -> Bool {
+  @has_news(key, base) and not ours.is_overrun(key, self, base)
 }
 
 // Whether another tab has marked this shell since `base`.

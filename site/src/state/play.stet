@@ -242,7 +242,13 @@ task note_visit {
   linked = if addressed() == @choice { router.query("marks") } else { none }
   if linked is not none or @is_damaged { await wait_for_recovery() }
   @saved.read_again()
-  if @is_damaged { save() }
+  if @is_damaged {
+    save()
+
+    // Open tabs now put their marks back, and a link has to know of those.
+    if linked is not none { await sleep(500ms) }
+  }
+
   if linked is some(letters) { await take_up_link(letters) }
   router.replace(plain_query(@choice))
 }
