@@ -62,6 +62,31 @@ pub fn click_panel(
   }
 }
 
+fn press_at(tab: BrowserTab, target: Str, x: F64, y: F64, is_touch: Bool) {
+  if is_touch {
+    tab.finger_down(target, x, y)
+    tab.finger_up()
+  } else {
+    tab.point_at(target, x, y)
+    tab.pointer_down()
+    tab.pointer_up()
+  }
+}
+
+// Presses the middle of a target, and then the same place on the screen again, whatever is there.
+pub fn press_twice(tab: BrowserTab, target: Str, gap: Duration, is_touch: Bool = false) {
+  box = tab.bounding_box(target)
+  (x, y) = (box.width / 2.0, box.height / 2.0)
+  press_at(tab, target, x, y, is_touch)
+  wait(gap)
+  page = tab.bounding_box(css("html"))
+  press_at(tab, css("html"), box.x + x - page.x, box.y + y - page.y, is_touch)
+}
+
+pub fn follow_hints(tab: BrowserTab, count: Int) {
+  for _ in 0..2 * count { tab.press("h") }
+}
+
 // Gives none for a color that no panel has, such as a track's or its shadow's.
 fn mark_of(color: TestColor) -> Mark? {
   is_giant_blue = color.r > 115 and color.g > 185 and color.b > 245

@@ -1,7 +1,7 @@
 import json
 import random
 import test_tabs { BrowserTab, TabStorageArea, css, open_blank_tab, role, wait }
-import ../helpers { dwarfs, finish, givens, open_page, read_logbook, settle, status, store_marks }
+import ../helpers { dwarfs, finish, follow_hints, givens, open_page, read_logbook, settle, status, store_marks }
 import ../rules/marks { parse, spell }
 
 with test_tabs
@@ -431,10 +431,6 @@ test "a damaged save is set aside at once, even if an older build's save stands 
   expect tab.is_visible(damage_notice) and tab.stored(:unsent, "sun-shell.unread") == "\{"
   tab.reload()
   expect not tab.is_visible(damage_notice) and tab.name_of(css("#panel-0")) == "Panel 1, open"
-}
-
-fn follow_hints(tab: BrowserTab, count: Int) {
-  for _ in 0..2 * count { tab.press("h") }
 }
 
 fn damage_save(tab: BrowserTab, is_heard: Bool = true) {

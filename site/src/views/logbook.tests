@@ -1,8 +1,8 @@
 import json
-import test_tabs { BrowserTab, TabStorageArea, becomes_true, css, role }
+import test_tabs { BrowserTab, TabStorageArea, becomes_true, css, role, wait }
 import ../helpers {
-  dwarfs, finish, givens, has_tick, logbook_lines, open_older_save, open_page, read_logbook, settle,
-  status, verdict,
+  dwarfs, finish, follow_hints, givens, has_tick, logbook_lines, open_older_save, open_page,
+  press_twice, read_logbook, settle, status, verdict,
 }
 import ../progress { Progress }
 import ../rules/marks { spell }
@@ -229,4 +229,42 @@ test "an older build's tab erases no solve, and a shell that it marks loses its 
   tab.click("Start over")
   tab.reload()
   expect read_logbook(tab) == expected
+}
+
+test "a double click or tap on a row opens its shell, and does nothing more" {
+  set_time_limit(5m)
+  (width, height, gap, is_touch) = each((1280, 800, 150ms, false), (390, 664, 450ms, true))
+  tab = open_page()
+  tab.set_frame_rate(4)
+  for _ in 1..=9 {
+    follow_hints(tab, 1)
+    tab.click("Next shell")
+  }
+
+  left = [28, 24, 25, 33, 28, 25, 30, 29, 26]
+  rows =
+    dwarfs("0 solved, 9 begun", List.filled_by(9, at => "Shell {at + 1} {left[at]} panels left"))
+  tab.resize(width, height)
+  for number in 1..=9 {
+    tab.click("Yellow sun")
+    tab.click("Logbook")
+    expect logbook_lines(tab) == rows
+    tab.focus(css(".shell-row", showing: "Shell {number}"))
+    settle()
+    press_twice(tab, css(".shell-row", showing: "Shell {number}"), gap, is_touch: is_touch)
+    expect tab.address() == "/?star=dwarf&shell={number}" and tab.is_disabled("Undo")
+    expect tab.count(css("p.hint, dialog")) == 0
+    wait(1s)
+  }
+
+  expect read_logbook(tab) == rows
+}
+
+test "a click on a row's place a second later marks the panel that's there" {
+  tab = open_page()
+  tab.click(css("#panel-0"))
+  tab.click("Logbook")
+  settle()
+  press_twice(tab, css(".shell-row"), 1s, is_touch: each(false, true))
+  expect status(tab) == "27 panels left to decide."
 }
