@@ -1,7 +1,7 @@
 import test_tabs { BrowserTab, css, wait }
 import ./helpers {
-  board, camera_of, click_panel, givens, lens_for, open_page, painted_mark, painted_shell,
-  point_at_panel, settle, status, store_marks,
+  board, camera_of, click_panel, givens, lens_for, link_a, open_page, painted_mark, painted_shell,
+  point_at_panel, press_twice, settle, status, store_marks,
 }
 import ./rules/marks { Mark, spell }
 import ./setter { set_puzzle }
@@ -150,4 +150,50 @@ test "a flick sets the shell spinning, and a tap catches it without marking anyt
 test "random clicks, keys and reloads never break the page" {
   set_time_limit(3m)
   open_page().run_random_steps(60)
+}
+
+table Closer | target: Str {
+  close      | "Close"
+  go         | "Go"
+  back       | "Back to the shell"
+  keep_mine  | "Keep mine"
+  use_link   | "Use the link's"
+}
+
+// What the page shows and has saved, once a dialog has been closed by one press or by two.
+fn after_closing(closer: Closer, is_double: Bool, is_touch: Bool) -> (Text, Text?) {
+  tab = open_page(browser: "{closer.name} {is_double}")
+  if is_touch { tab.resize(390, 664) } else { tab.resize(800, 600) }
+  tab.click(css("#panel-0"))
+  match closer {
+    :close | :go => {
+      tab.click("Logbook")
+      tab.type("Go to shell", "2")
+    }
+    :back => tab.click("How to play")
+    :keep_mine | :use_link => tab.visit(link_a)
+  }
+
+  tab.focus(closer.target)
+  settle()
+  if is_double {
+    press_twice(tab, closer.target, 490ms, is_touch: is_touch)
+  } else if is_touch {
+    tab.tap(closer.target)
+  } else {
+    tab.click(closer.target)
+  }
+
+  seen = (tab.screen(), tab.stored(:unsent, "sun-shell"))
+  tab.close()
+  seen
+}
+
+test "two presses on whatever closes a dialog do just what one does" {
+  set_time_limit(5m)
+  is_touch = each(false, true)
+  for closer in Closer.all {
+    expect (closer, after_closing(closer, true, is_touch))
+      == (closer, after_closing(closer, false, is_touch))
+  }
 }
