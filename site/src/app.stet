@@ -8,6 +8,7 @@ import ./rules/game { Game }
 import ./rules/marks { keeps }
 import ./state/keys
 import ./state/play
+import ./state/presses
 import ./state/sharing
 import ./views/board { Board }
 import ./views/clues { Clues }
@@ -31,6 +32,9 @@ view Page() {
 
   <div
     class="app dark star-{play.system.star.name}"
+    on.mount={presses.hold_back_clicks()}
+    on.pointerdown={presses.press(event)}
+    on.pointerup={presses.lift(event)}
     on.keydown={
       if @listener.press(event, keys.commands) is some(order) { keys.obey(order, event.repeat) }
     }

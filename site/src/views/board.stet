@@ -9,6 +9,7 @@ import ../progress { Choice }
 import ../space/camera { Camera, Lens }
 import ../state/motion { camera_for }
 import ../state/play
+import ../state/presses
 
 fn panel_under(lens: Lens, event: PointerEvent) -> Size? {
   camera = camera_for(lens, event.width, event.height)
@@ -56,6 +57,7 @@ pub view Board(lens: Lens, label: Str) {
 
   fn press(event: PointerEvent) {
     if event.button != 0 and event.button != 2 { return }
+    if presses.is_second(event) { return }
     @is_catch = motion.is_coasting()
     @pointers.press(event)
     @flick = gestures.Flick.new()
