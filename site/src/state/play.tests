@@ -1,7 +1,9 @@
 import json
 import random
 import test_tabs { BrowserTab, TabStorageArea, css, open_blank_tab, role, wait }
-import ../helpers { dwarfs, finish, follow_hints, givens, open_page, read_logbook, settle, status, store_marks }
+import ../helpers {
+  dwarfs, finish, follow_hints, givens, open_page, read_logbook, settle, status, store_marks,
+}
 import ../rules/marks { parse, spell }
 
 with test_tabs
@@ -484,4 +486,70 @@ test "an open tab puts back its marks, solves and hints, however the save lost t
   expect read_logbook(second)
     == dwarfs("1 solved, 1 begun", ["Shell 1 27 panels left", "Shell 2 Solved with 1 hint"])
   expect second.is_visible("Build another")
+}
+
+const lasting_areas = [TabStorageArea.local, :unsent]
+
+fn texts_in(tab: BrowserTab) -> Map<(TabStorageArea, Text), Text?> {
+  var texts = Map<(TabStorageArea, Text), Text?>()
+  for area in lasting_areas {
+    for key in tab.stored_keys(area) { texts[(area, key)] = tab.stored(area, key) }
+  }
+
+  texts
+}
+
+// Takes storage's texts back to what had reached the disk. Stet doesn't notice, so it's no help.
+fn crash_to(tab: BrowserTab, on_disk: Map<(TabStorageArea, Text), Text?>, is_full: Bool) {
+  tab.set_storage_full(false)
+  for (area, key), _ in texts_in(tab) { tab.store(area, key, none, is_heard: false) }
+  for (area, key), text in on_disk { tab.store(area, key, text, is_heard: false) }
+  tab.set_storage_full(is_full)
+  tab.reload()
+  settle()
+}
+
+test "whatever a crash leaves in storage, and however full, all that was saved comes back" {
+  set_time_limit(5m)
+  tab = open_page()
+  match each(none, some(Save.nothing), some(:older), some(:current)) {
+    none => tab.store(:unsent, "sun-shell", "\{")
+    some(:nothing) => {}
+    some(:older) => store_marks(tab, "dwarf-1", "#" + givens[1..])
+    some(:current) => tab.click(css("#panel-0"))
+  }
+
+  on_disk = texts_in(tab)
+  tab.click(css("#panel-9"))
+  tab.click("Next shell")
+  follow_hints(tab, 1)
+  finish(tab, 2)
+  kept = read_logbook(tab)
+  expect kept.has("Shell 2 Solved with 1 hint") and kept[0] == "Red dwarf: 1 solved, 1 begun"
+
+  // Saves that fail, and more crashes, don't cost what's waiting to come back.
+  for is_full in [false, true, true] {
+    crash_to(tab, on_disk, is_full)
+    expect read_logbook(tab) == kept and tab.count(role(:alert)) == Int(is_full)
+    if is_full { tab.click("Start over") }
+  }
+
+  tab.set_storage_full(false)
+  tab.click("Undo")
+  expect tab.count(role(:alert)) == 0
+  expect stored_progress(tab).marks(dwarf(2)) == set_puzzle(:dwarf, 2).puzzle.solution
+  tab.reload()
+  expect read_logbook(tab) == kept
+}
+
+test "with no crash and no open tab, a damaged save still starts the shells afresh" {
+  set_time_limit(2m)
+  tab = open_page()
+  tab.click(css("#panel-0"))
+  damage_save(tab, is_heard: false)
+  for _ in 0..2 {
+    tab.reload()
+    settle()
+    expect read_logbook(tab) == dwarfs("0 solved, 0 begun")
+  }
 }
