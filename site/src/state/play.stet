@@ -12,6 +12,7 @@ import ../rules/hint { Hint, hint_for }
 import ../rules/marks { Mark, fits }
 import ../setter { Star, set_puzzle }
 import ./focus
+import ./spare
 import ./visits
 
 // Only `:unsent` outlasts a crash. A save that an older build left in `:local` is its first value.
@@ -177,6 +178,30 @@ fn save() {
 
   @writer.set(@progress)
   @saved.read_again()
+  keep_spare()
+}
+
+action keep_spare() {
+  restart if running
+
+  // The spare copy may have what the save lacks, until that's been taken in and saved.
+  await until @has_recovered
+  if not @writer.has_failed {
+    await spare.keep(Storage.get(:unsent, "sun-shell") else return)
+  }
+}
+
+var has_recovered = false
+
+// If there's no room for what a crash took, the save fails, and the notice says so.
+task recover_from_crash {
+  if await spare.recover() is some(lost) {
+    @saved.read_again()
+    take_in(lost)
+    if @saved.value.has_lost(@last_saved) { save() }
+  }
+
+  @has_recovered = true
 }
 
 // The slot sets the damaged text aside when it saves, which may take many tries if storage is full.
@@ -253,11 +278,10 @@ task note_visit {
   router.replace(plain_query(@choice))
 }
 
-// Just after the page opens, what a crash took is put back from IndexedDB, over anything that's
-// been saved since. A read from there takes its turn after that, and lets the tab hear what others
-// saved while it was busy. The limit is in case it never answers.
+// The wait also lets the tab hear what others saved while it was busy. The limit is in case the
+// browser never answers.
 fn wait_for_recovery() {
-  await race(() => { _ = await Storage.get_file("sun-shell") }, () => await sleep(3s))
+  await race(() => await until @has_recovered, () => await sleep(3s))
 }
 
 live unchecked = @progress.first_unchecked()
