@@ -1,5 +1,7 @@
 # Reviews
 
+Of the bugs below, only the panic in a very short window is still open. The double click on a row is mended too, and a link now asks before it replaces marks.
+
 ## 2027-01-09, of 7344afe
 
 The built site was tried in a real, headless Chromium 156. There's one bug.

@@ -285,7 +285,7 @@ pub fn Progress.redone_on(self, newest: Progress, base: Progress) -> Progress {
     }
   }
 
-  // Nor are this tab's unsaved marks, unless another tab has saved that same shell.
+  // This tab's unsaved marks are kept exactly, unless another tab has saved that same shell.
   claim every key, marks in @shells {
     if base.shells.get(key) != marks
         and (not newest.shells.has(key) or newest.shells.get(key) == base.shells.get(key)) {
@@ -347,6 +347,7 @@ pub fn Progress.redone_on(self, newest: Progress, base: Progress) -> Progress {
   Progress { ..newest, shells, entries, moves, counts_moves: true }
 }
 
+// Whether this save's version of a shell replaces `ours`.
 fn Progress.wins(self, key: Str, ours: Progress, base: Progress) -> Bool {
   @has_news(key, base) and not ours.is_overrun(key, self, base)
 }

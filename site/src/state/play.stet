@@ -259,7 +259,7 @@ pub fn open(next: Choice) {
 }
 
 // The address names the puzzle, so that it can be sent to a friend. It doesn't keep a link's marks,
-// or a reload would undo later moves, but it has them until the player has answered for them.
+// or a reload would undo later moves. They stay until any question about them has been answered.
 task note_visit {
   restart on @choice
 

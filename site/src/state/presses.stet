@@ -34,14 +34,11 @@ pub fn lift(event: PointerEvent) {
 // A second press moves no focus, and clicks nothing.
 pub fn hold_back_clicks() {
   window.on_mousedown(event => hold_back(event), capture: true)
-  window.on_click(
-    event => {
-      // A click that a key makes has a count of 0.
-      if event.detail > 0 { hold_back(event) }
-      @is_for_dialog = false
-    },
-    capture: true,
-  )
+  window.on_click(event => {
+    // A click that a key makes has a count of 0.
+    if event.detail > 0 { hold_back(event) }
+    @is_for_dialog = false
+  }, capture: true)
 }
 
 fn hold_back(event: browser.Event) {

@@ -11,7 +11,8 @@ const number_key = "spare-number"
 
 fn noted_number() -> Int { Storage.get(:local, number_key)?.to_int() else 0 }
 
-// The last copy's number. It's none until that copy has been read, and nothing replaces it till then.
+// The last copy's number. It's none until that copy has been read, and nothing replaces it till
+// then.
 var last_number: Int? = none
 
 // Returns the copy only if a crash has undone the saves that led to it.
