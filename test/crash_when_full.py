@@ -8,6 +8,7 @@ from chromium import Chromium, serve_site
 FILL = """for (let filler = '', more = 1 << 23; more >= 1; more >>= 1) {
   try { localStorage.filler = filler + 'x'.repeat(more); filler = localStorage.filler } catch {}
 }"""
+FILLER_SIZE = "localStorage.filler?.length"
 MAKE_ROOM = "localStorage.removeItem('filler')"
 HAS_NOTICE = "document.body.innerText.includes(`Your changes couldn't be saved on this device.`)"
 SOLVED = "Shell 1 Solved with 29 hints"
@@ -17,6 +18,7 @@ with tempfile.TemporaryDirectory(ignore_cleanup_errors=True) as profile:
     with Chromium(profile) as browser:
         browser.visit(first_shell)
         browser.run(FILL)
+        whole_filler = browser.run(FILLER_SIZE)
 
         # Chromium puts a visit's first writes on disk in five seconds, and later ones in a minute.
         time.sleep(7)
@@ -30,7 +32,9 @@ with tempfile.TemporaryDirectory(ignore_cleanup_errors=True) as profile:
     with Chromium(profile) as browser:
         browser.visit(first_shell)
         browser.expect_rows([SOLVED], "after the kill")
-        is_full = browser.run("'filler' in localStorage")
+
+        # On a slow machine, the filler can reach the disk half made, and that leaves room.
+        is_full = browser.run(FILLER_SIZE) == whole_filler
         browser.expect_soon(HAS_NOTICE, is_full, "the notice, if the kill brought the filler back")
 
         browser.run(MAKE_ROOM)
