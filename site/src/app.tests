@@ -1,7 +1,7 @@
 import test_tabs { BrowserTab, css, wait }
 import ./helpers {
   board, camera_of, click_panel, givens, lens_for, link_a, open_page, painted_mark, painted_shell,
-  point_at_panel, press_twice, settle, status, store_marks,
+  press_twice, settle, status, store_marks, wedge,
 }
 import ./rules/marks { Mark, spell }
 import ./setter { set_puzzle }
@@ -126,7 +126,7 @@ test "a right click on the globe opens a panel at once" {
   tab.click("Hint")
   wait(2s)
   tab.right_click(board(:globe))
-  expect tab.name_of(css("#panel-24")) == "Panel 6, open"
+  expect tab.name_of(wedge(24)) == "Panel 6, open"
 }
 
 test "a flick sets the shell spinning, and a tap catches it without marking anything" {
@@ -164,7 +164,7 @@ table Closer | target: Str {
 fn after_closing(closer: Closer, is_double: Bool, is_touch: Bool) -> (Text, Text?) {
   tab = open_page(browser: "{closer.name} {is_double}")
   if is_touch { tab.resize(390, 664) } else { tab.resize(800, 600) }
-  tab.click(css("#panel-0"))
+  tab.click(wedge(0))
   match closer {
     :close | :go => {
       tab.click("Logbook")

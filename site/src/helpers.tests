@@ -83,6 +83,7 @@ pub fn press_twice(tab: BrowserTab, target: Str, gap: Duration, is_touch: Bool =
   press_at(tab, css("html"), box.x + x - page.x, box.y + y - page.y, is_touch)
 }
 
+// Each hint takes two presses of H: one shows it, and the next follows it.
 pub fn follow_hints(tab: BrowserTab, count: Int) {
   for _ in 0..2 * count { tab.press("h") }
 }
@@ -121,6 +122,10 @@ pub fn painted_shell(tab: BrowserTab, turn: Turn = first_turn, sphere: Sphere = 
   marks.spell(List.filled_by(sphere.panels.size, panel => painted_mark(tab, panel, turn, sphere)))
 }
 
+// A panel of the ring, by its place in the shell. `state` is more of the selector, as in ":focus".
+pub fn wedge(panel: Int, state: Str = "") -> Text { css("#panel-{panel}{state}") }
+
+// A panel of the ring, by the number that the ring gives it.
 pub fn panel_named(number: Int) -> Text { css(".wedge[aria-label^='Panel {number},']") }
 
 pub fn status(tab: BrowserTab) -> Text { tab.texts(css(".advice p")).join(" ") }
@@ -146,8 +151,8 @@ pub fn edge_color(
 
 pub fn is_azure(color: TestColor) -> Bool { color.r < 110 and color.g > 170 and color.b > 230 }
 
-// Gives each undecided panel its right mark, apart from those that are left out.
-pub fn solve(tab: BrowserTab, leave_out: [Size] = []) {
+// Gives the first puzzle's undecided panels their right marks, by clicks on the globe and the map.
+pub fn finish_by_clicks(tab: BrowserTab, leave_out: [Size] = []) {
   for panel in 0..givens.size {
     if givens[panel] == '.' and not leave_out.has(panel) {
       click_panel(tab, panel, times: if solution[panel] == '#' { 1 } else { 2 })
@@ -155,8 +160,8 @@ pub fn solve(tab: BrowserTab, leave_out: [Size] = []) {
   }
 }
 
-// Gives a red dwarf's panels their right marks by way of the ring, whatever they have now.
-pub fn finish(tab: BrowserTab, number: Int = 1, leave_out: [Size] = []) {
+// Gives a red dwarf's panels their right marks, whatever they have now, by Enter in the ring.
+pub fn finish_by_keys(tab: BrowserTab, number: Int = 1, leave_out: [Size] = []) {
   puzzle = set_puzzle(:dwarf, number).puzzle
   var done = leave_out.list()
   for index, band in puzzle.plan.bands {
@@ -165,8 +170,8 @@ pub fn finish(tab: BrowserTab, number: Int = 1, leave_out: [Size] = []) {
     if not waiting.is_empty() { tab.click(css("#clue-{index}")) }
     for panel in waiting {
       wanted = puzzle.solution[panel]
-      while tab.count(css("#panel-{panel}.mark-{wanted.name}")) == 0 {
-        tab.press_in(css("#panel-{panel}"), if wanted == :solid { "enter" } else { "shift+enter" })
+      while tab.count(wedge(panel, ".mark-{wanted.name}")) == 0 {
+        tab.press_in(wedge(panel), if wanted == :solid { "enter" } else { "shift+enter" })
       }
     }
 

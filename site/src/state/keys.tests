@@ -1,6 +1,8 @@
 import random
 import test_tabs { BrowserTab, css, role, wait }
-import ../helpers { givens, open_page, open_saved, painted_shell, panel_named, solution, status }
+import ../helpers {
+  givens, open_page, open_saved, painted_shell, panel_named, solution, status, wedge,
+}
 import ../planets { Planet }
 import ../setter { Star, System, set_puzzle }
 import ../space/camera { first_turn, spun }
@@ -73,7 +75,7 @@ test "holding H shows one hint, and doesn't give the puzzle away" {
 
 test "wherever the focus is, a key that's held marks just what one press of it does" {
   set_time_limit(3m)
-  place = each(css(".buttons > :last-child"), css("#panel-0"), css("#clue-1"))
+  place = each(css(".buttons > :last-child"), wedge(0), css("#clue-1"))
   letters = commands.map(command => Text(command.keys)).filter(key => key.size == 1 and key != "?")
   (pressed, held) = (open_page(), open_page(browser: "other"))
   for key in letters + ["enter", "space"] {
@@ -153,8 +155,6 @@ test "N leaves the focus on the Hint button" {
   tab.press_in("Hint", "n")
   expect tab.texts(css(".dial .title")) == ["Briar"] and tab.is_focused("Hint")
 }
-
-fn wedge(panel: Size, state: Str = "") -> Text { css("#panel-{panel}{state}") }
 
 fn ring_shown(tab: BrowserTab, system: System) -> List<Size> {
   title = tab.texts(css(".dial .title")).join("")

@@ -2,7 +2,8 @@ import json
 import random
 import test_tabs { BrowserTab, TabStorageArea, css, open_blank_tab, role, wait }
 import ../helpers {
-  dwarfs, finish, follow_hints, givens, open_page, read_logbook, settle, status, store_marks,
+  dwarfs, finish_by_keys, follow_hints, givens, open_page, panel_named, read_logbook, settle,
+  status, store_marks, wedge,
 }
 import ../rules/marks { parse, spell }
 
@@ -31,7 +32,7 @@ fn saved_marks(tab: BrowserTab) -> Text {
 }
 
 fn shows(tab: BrowserTab, marks: [Mark]) -> Bool {
-  panels.all(panel => tab.count(css("#panel-{panel}.mark-{marks[panel].name}")) == 1)
+  panels.all(panel => tab.count(wedge(panel, ".mark-{marks[panel].name}")) == 1)
 }
 
 // `shells` is what Undo and Redo go through, and another tab's mark starts that list again.
@@ -43,7 +44,7 @@ fn compare_with_model(events: [Event]) {
     match event {
       :press(is_second) => {
         panel = panels[Int(is_second)]
-        tab.click(css("#panel-{panel}"))
+        tab.click(wedge(panel))
         next[panel] = Mark.all[(Int(next[panel]) + 1) % 3]
       }
       :undo => {
@@ -106,52 +107,52 @@ test "so is the first move after a save that the tab missed" {
 
 test "a move is saved even if it takes back just the mark that the tab missed" {
   tab = open_page()
-  tab.click(css("#panel-0"))
+  tab.click(wedge(0))
   var theirs = stored_progress(tab)
   theirs.record(dwarf(1), Game(set_puzzle(:dwarf, 1).puzzle, parse("o" + givens[1..])))
   tab.store(:unsent, "sun-shell", json.encode(theirs), is_heard: false)
-  tab.right_click(css("#panel-0"))
+  tab.right_click(wedge(0))
   expect saved_marks(tab) == "#" + givens[1..]
 }
 
 test "a hint about a mistake that another tab has mended clears nothing" {
   tab = open_page()
-  tab.click(css("#panel-0"))
+  tab.click(wedge(0))
   tab.click("Hint")
   store_marks(tab, "dwarf-1", "o" + givens[1..], is_heard: false)
   tab.click("Clear it")
-  expect saved_marks(tab) == "o" + givens[1..] and tab.count(css("#panel-0.mark-open")) == 1
+  expect saved_marks(tab) == "o" + givens[1..] and tab.count(wedge(0, ".mark-open")) == 1
 }
 
 test "marks that couldn't be saved are kept in the tab, and saved once there's room" {
   set_time_limit(2m)
   tab = open_page()
-  tab.click(css("#panel-0"))
+  tab.click(wedge(0))
   tab.set_storage_full(true)
-  tab.click(css("#panel-0"))
-  tab.click(css("#panel-9"))
+  tab.click(wedge(0))
+  tab.click(wedge(9))
   tab.click("Next shell")
   tab.click("Previous shell")
   tab.set_storage_full(false)
-  tab.click(css("#panel-9"))
+  tab.click(wedge(9))
   expect saved_marks(tab) == "o" + givens[1..9] + "o" + givens[10..]
 }
 
 test "a tab whose save failed saves again, though another tab has saved meanwhile" {
   set_time_limit(2m)
   tab = open_page()
-  tab.click(css("#panel-0"))
+  tab.click(wedge(0))
   tab.set_storage_full(true)
-  tab.click(css("#panel-9"))
+  tab.click(wedge(9))
   expect tab.count(role(:alert)) == 1
   tab.set_storage_full(false)
 
   other = open_page("/?star=sun&shell=1")
-  for _ in 0..2 { other.press("h") }
+  follow_hints(other, 1)
   one_mark_made = status(other)
   expect one_mark_made.ends_with("left to decide.")
 
-  tab.click(css(".wedge[aria-label^='Panel 7,']"))
+  tab.click(panel_named(7))
   expect tab.count(role(:alert)) == 0
   tab.reload()
   for number in [1, 7, 9] {
@@ -189,7 +190,7 @@ fn compare_saves_with_model(mishaps: [Mishap]) {
       :mark => {
         edit shell = shells[now]
         panel = shell.free[0]
-        tab.click(css("#panel-{panel}"))
+        tab.click(wedge(panel))
         shell.in_tab[panel] = Mark.all[(Int(shell.in_tab[panel]) + 1) % 3]
       }
       :change_shell => {
@@ -232,7 +233,7 @@ fn compare_saves_with_model(mishaps: [Mishap]) {
     }
 
     shown = shells[now]
-    expect shown.free.all(it => tab.count(css("#panel-{it}.mark-{shown.in_tab[it].name}")) == 1)
+    expect shown.free.all(it => tab.count(wedge(it, ".mark-{shown.in_tab[it].name}")) == 1)
   }
 }
 
@@ -270,7 +271,7 @@ test "an Undo with nothing to undo still saves the marks on another shell" {
   set_time_limit(2m)
   tab = open_page()
   tab.set_storage_full(true)
-  tab.click(css("#panel-0"))
+  tab.click(wedge(0))
   tab.click("Next shell")
   tab.set_storage_full(false)
   tab.press("ctrl+z")
@@ -287,9 +288,9 @@ test "a tab that couldn't save even its visit still follows other tabs, and save
 test "room that's made by clearing the save doesn't cost the marks that weren't in it" {
   set_time_limit(2m)
   tab = open_page()
-  tab.click(css("#panel-0"))
+  tab.click(wedge(0))
   tab.set_storage_full(true)
-  tab.click(css("#panel-0"))
+  tab.click(wedge(0))
   tab.set_storage_full(false)
   tab.store(:unsent, "sun-shell", none, is_heard: each(true, false))
   tab.click("Next shell")
@@ -333,7 +334,7 @@ test "no way of opening a shell writes where the marks are saved" {
   match each(Save.nothing, :older, :current) {
     :nothing => {}
     :older => store_marks(tab, "dwarf-1", "o" + givens[1..])
-    :current => tab.click(css("#panel-0"))
+    :current => tab.click(wedge(0))
   }
 
   (keys, save) = (tab.stored_keys(:unsent), tab.stored(:unsent, "sun-shell"))
@@ -355,16 +356,16 @@ test "a save that can't be read is reported until that's dismissed, and not on t
   tab.store(:unsent, "sun-shell", damaged)
   tab.reload()
   expect tab.is_visible(damage_notice)
-  tab.click(css("#panel-9"))
+  tab.click(wedge(9))
   tab.set_frame_rate(1)
   wait(1m)
   expect tab.is_visible(damage_notice) and status(tab) == "28 panels left to decide."
 
   tab.click("Dismiss")
-  tab.click(css("#panel-0"))
+  tab.click(wedge(0))
   expect not tab.is_visible(damage_notice)
   tab.reload()
-  expect tab.name_of(css("#panel-0")) == "Panel 1, solid" and not tab.is_visible(damage_notice)
+  expect tab.name_of(wedge(0)) == "Panel 1, solid" and not tab.is_visible(damage_notice)
   expect tab.stored(:unsent, "sun-shell.unread") == damaged
 }
 
@@ -402,7 +403,7 @@ test "a save that's damaged during a visit is reported by the move that sets it 
   set_time_limit(2m)
   tab = open_page()
   tab.store(:unsent, "sun-shell", "\{", is_heard: each(true, false))
-  tab.click(css("#panel-0"))
+  tab.click(wedge(0))
   expect tab.is_visible(damage_notice) and tab.stored(:unsent, "sun-shell.unread") == "\{"
   expect saved_marks(tab) == "#" + givens[1..]
 }
@@ -413,10 +414,10 @@ test "with no room to set a damaged save aside, it's reported once, and kept unt
   tab.store(:unsent, "sun-shell", "\{")
   tab.set_storage_full(true)
   tab.reload()
-  for _ in 0..2 { tab.click(css("#panel-0")) }
+  for _ in 0..2 { tab.click(wedge(0)) }
   expect damage_notices(tab) == 1 and tab.stored(:unsent, "sun-shell") == "\{"
   tab.set_storage_full(false)
-  tab.click(css("#panel-0"))
+  tab.click(wedge(0))
   expect damage_notices(tab) == 1 and tab.stored(:unsent, "sun-shell.unread") == "\{"
 }
 
@@ -432,7 +433,7 @@ test "a damaged save is set aside at once, even if an older build's save stands 
   tab.reload()
   expect tab.is_visible(damage_notice) and tab.stored(:unsent, "sun-shell.unread") == "\{"
   tab.reload()
-  expect not tab.is_visible(damage_notice) and tab.name_of(css("#panel-0")) == "Panel 1, open"
+  expect not tab.is_visible(damage_notice) and tab.name_of(wedge(0)) == "Panel 1, open"
 }
 
 fn damage_save(tab: BrowserTab, is_heard: Bool = true) {
@@ -467,12 +468,12 @@ test "an open tab puts back its marks, solves and hints, however the save lost t
   }
 
   first = open_page()
-  first.click(css("#panel-0"))
+  first.click(wedge(0))
   earlier = first.stored(:unsent, "sun-shell")
-  first.click(css("#panel-9"))
+  first.click(wedge(9))
   first.click("Next shell")
   follow_hints(first, 1)
-  finish(first, 2)
+  finish_by_keys(first, 2)
   match setback {
     :damage | :damage_over_older_save => damage_save(first, is_heard: false)
     :save_of_nothing => first.store(:unsent, "sun-shell", json.encode(Progress()))
@@ -516,14 +517,14 @@ test "whatever a crash leaves in storage, and however full, all that was saved c
     none => tab.store(:unsent, "sun-shell", "\{")
     some(:nothing) => {}
     some(:older) => store_marks(tab, "dwarf-1", "#" + givens[1..])
-    some(:current) => tab.click(css("#panel-0"))
+    some(:current) => tab.click(wedge(0))
   }
 
   on_disk = texts_in(tab)
-  tab.click(css("#panel-9"))
+  tab.click(wedge(9))
   tab.click("Next shell")
   follow_hints(tab, 1)
-  finish(tab, 2)
+  finish_by_keys(tab, 2)
   kept = read_logbook(tab)
   expect kept.has("Shell 2 Solved with 1 hint") and kept[0] == "Red dwarf: 1 solved, 1 begun"
 
@@ -545,7 +546,7 @@ test "whatever a crash leaves in storage, and however full, all that was saved c
 test "with no crash and no open tab, a damaged save still starts the shells afresh" {
   set_time_limit(2m)
   tab = open_page()
-  tab.click(css("#panel-0"))
+  tab.click(wedge(0))
   damage_save(tab, is_heard: false)
   for _ in 0..2 {
     tab.reload()

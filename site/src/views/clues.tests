@@ -1,7 +1,5 @@
 import test_tabs { BrowserTab, TestColor, css, wait }
-import ../helpers {
-  ball, board, camera_of, click_panel, edge_color, is_azure, open_page, point_at_panel, settle,
-}
+import ../helpers { board, camera_of, click_panel, edge_color, is_azure, open_page, point_at_panel }
 
 with test_tabs
 

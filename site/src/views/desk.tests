@@ -1,7 +1,8 @@
 import test_tabs { BrowserTab, css, wait }
 import ../helpers {
-  ball, board, camera_of, click_panel, edge_color, givens, open_page, open_saved, painted_mark,
-  painted_shell, finish, has_tick, settle, solution, solve, status, store_marks, verdict,
+  ball, board, camera_of, click_panel, edge_color, finish_by_clicks, finish_by_keys, follow_hints,
+  givens, has_tick, open_page, open_saved, painted_mark, painted_shell, settle, solution, status,
+  store_marks, verdict, wedge,
 }
 import ../rules/game { Game }
 import ../rules/hint { hint_for }
@@ -32,7 +33,7 @@ const started_over = "Started over. Undo brings your marks back."
 
 fn open_started_over() -> BrowserTab {
   tab = open_page()
-  for panel in [9, 33] { tab.click(css("#panel-{panel}")) }
+  for panel in [9, 33] { tab.click(wedge(panel)) }
   tab.click("Start over")
   expect status(tab) == started_over
   tab
@@ -51,7 +52,7 @@ test "that line goes with a mark, a hint, another shell or another tab's mark" {
   set_time_limit(2m)
   tab = open_started_over()
   match each("mark", "hint", "shell", "tab") {
-    "mark" => tab.click(css("#panel-9"))
+    "mark" => tab.click(wedge(9))
     "hint" => tab.click("Hint")
     "shell" => for button in ["Next shell", "Previous shell"] { tab.click(button) }
     else => store_marks(tab, "dwarf-1", "o" + givens[1..])
@@ -62,7 +63,7 @@ test "that line goes with a mark, a hint, another shell or another tab's mark" {
 
 test "that line stays through a bolted panel, an idle Redo, a turn and a change of planet" {
   tab = open_started_over()
-  tab.focus(css("#panel-32"))
+  tab.focus(wedge(32))
   for key in ["enter", "ctrl+shift+z", "left", "n"] {
     tab.press(key)
     expect tab.is_visible(started_over)
@@ -71,7 +72,7 @@ test "that line stays through a bolted panel, an idle Redo, a turn and a change 
 
 test "Start over promises no Undo if another tab has already cleared the shell" {
   tab = open_page()
-  tab.click(css("#panel-9"))
+  tab.click(wedge(9))
   store_marks(tab, "dwarf-1", givens, is_heard: false)
   tab.click("Start over")
   expect tab.is_disabled("Undo") and status(tab).starts_with("Choose a planet")
@@ -118,7 +119,7 @@ test "a solid panel that's ringed by windows is outlined in red" {
 test "the shell is solved by its last mark, and then takes no more" {
   set_time_limit(3m)
   tab = open_page()
-  solve(tab, leave_out: [33])
+  finish_by_clicks(tab, leave_out: [33])
   expect status(tab) == "1 panel left to decide."
   click_panel(tab, 33, times: 2)
   expect status(tab) == "Every planet has the daylight that it was promised."
@@ -139,7 +140,7 @@ test "a hint gives a reason and turns to its panel, and marks it only if asked a
   expect tab.count(css(".wedge.hinted.hovered")) == 1
 
   tab.click("Mark it")
-  expect tab.name_of(css("#panel-24")) == "Panel 6, solid" and tab.count(css(".hinted")) == 0
+  expect tab.name_of(wedge(24)) == "Panel 6, solid" and tab.count(css(".hinted")) == 0
 }
 
 test "a hint points out a mistake that breaks no clue yet" {
@@ -149,12 +150,12 @@ test "a hint points out a mistake that breaks no clue yet" {
   tab.click("Hint")
   expect status(tab) == "This panel is marked wrongly."
   tab.click("Clear it")
-  expect tab.name_of(css("#panel-9")) == "Panel 9, undecided"
+  expect tab.name_of(wedge(9)) == "Panel 9, undecided"
 }
 
 test "a hint is withdrawn when the shell changes under it" {
   tab = open_page()
-  tab.click(css("#panel-33"))
+  tab.click(wedge(33))
   tab.click("Hint")
   expect tab.is_visible("Mark it")
   tab.click("Undo")
@@ -171,7 +172,7 @@ test "a hint or a warning stays for as long as the marks do" {
 
   // Enter is pressed on a bolted panel, and there's nothing to undo or redo.
   for keys in ["ctrl+z", "ctrl+shift+z", "enter", "left", "n", "p", "? escape"] {
-    if keys == "enter" { tab.focus(css("#panel-32")) }
+    if keys == "enter" { tab.focus(wedge(32)) }
     for key in keys.split(' ') { tab.press(key) }
     expect (keys, tab.texts(css(kind))) == (keys, said)
   }
@@ -236,13 +237,13 @@ test "Undo, Redo and Start over are saved, as a mark is" {
   click_panel(tab, 9, times: 2)
   for button in buttons.split(',') { tab.click(button) }
   tab.reload()
-  expect tab.name_of(css("#panel-9")) == "Panel 9, {mark}"
+  expect tab.name_of(wedge(9)) == "Panel 9, {mark}"
 }
 
 test "hints alone finish a shell" {
   set_time_limit(3m)
   tab = open_page()
-  for _ in 0..2 * givens.bytes.count(letter => letter == '.') { tab.press("h") }
+  follow_hints(tab, givens.bytes.count(letter => letter == '.'))
   expect status(tab) == "Every planet has the daylight that it was promised."
   expect verdict(tab) == "Solved with 29 hints"
 }
@@ -256,8 +257,8 @@ test "a hint counts once, with those of a tab that this one hasn't heard from" {
   tab.click("Next shell")
   tab.click("Previous shell")
   tab.store(:unsent, "sun-shell", saved.replace(`"hints":1`, `"hints":3`), is_heard: false)
-  for _ in 0..2 { tab.press("h") }
-  finish(tab)
+  follow_hints(tab, 1)
+  finish_by_keys(tab)
   expect verdict(tab) == "Solved with 4 hints"
 }
 
@@ -265,7 +266,7 @@ test "the header ticks a shell from its last mark on, through Undo and Start ove
   set_time_limit(2m)
   tab = open_saved("." + solution[1..])
   expect not has_tick(tab)
-  tab.right_click(css("#panel-0"))
+  tab.right_click(wedge(0))
   expect has_tick(tab) and verdict(tab) == "Solved"
   for button in ["Undo", "Start over"] {
     tab.click(button)

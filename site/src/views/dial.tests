@@ -1,10 +1,8 @@
 import test_tabs { BrowserTab, css, wait }
-import ../helpers { board, camera_of, open_page }
+import ../helpers { board, camera_of, open_page, panel_named, wedge }
 import ../planets { Planet }
 
 with test_tabs
-
-fn wedge(panel: Int) -> Text { css("#panel-{panel}") }
 
 test "the dial has the chosen band's panels in order, with the planets that cross them" {
   tab = open_page()
@@ -57,7 +55,7 @@ fn caption(tab: BrowserTab) -> Text { tab.texts(css("figure:has(.dial) figcaptio
 test "the caption names the planets that cross the ring panel with the focus or the pointer" {
   tab = open_page()
   expect caption(tab) == usual_caption
-  tab.focus(css("[aria-label^='Panel 3,']"))
+  tab.focus(panel_named(3))
   expect caption(tab) == "Crossed by Clover and Dusk."
 
   // The pointer takes over, even on a panel with no dots, and then hands back to the focus.
@@ -73,7 +71,7 @@ test "the caption names the planets that cross the ring panel with the focus or 
 
 test "the caption follows the ring when the planet changes" {
   tab = open_page()
-  tab.press_in(css("[aria-label^='Panel 3,']"), "p")
+  tab.press_in(panel_named(3), "p")
   tab.press_in(wedge(13), "n")
   expect caption(tab) == "Crossed by Frost."
 

@@ -1,8 +1,8 @@
 import json
 import test_tabs { BrowserTab, TabStorageArea, becomes_true, css, role, wait }
 import ../helpers {
-  dwarfs, finish, follow_hints, givens, has_tick, logbook_lines, open_older_save, open_page,
-  press_twice, read_logbook, settle, status, verdict,
+  dwarfs, finish_by_keys, follow_hints, givens, has_tick, logbook_lines, open_older_save, open_page,
+  press_twice, read_logbook, settle, status, verdict, wedge,
 }
 import ../progress { Progress }
 import ../rules/marks { spell }
@@ -17,11 +17,11 @@ fn row(number: Int, star: Star = :dwarf) -> Text {
 test "each star lists its begun shells and then its solved ones, and choosing one opens it" {
   set_time_limit(3m)
   tab = open_page()
-  for panel in [9, 33] { tab.click(css("#panel-{panel}")) }
+  for panel in [9, 33] { tab.click(wedge(panel)) }
   for button in ["Next shell", "Next shell", "Previous shell"] { tab.click(button) }
-  finish(tab, 2)
+  finish_by_keys(tab, 2)
   tab.click("Yellow sun")
-  for _ in 0..2 { tab.press("h") }
+  follow_hints(tab, 1)
   tab.click("Logbook")
   expect logbook_lines(tab) == [
     "Red dwarf: 1 solved, 1 begun", "Shell 1 27 panels left", "Shell 2 Solved without hints",
@@ -30,7 +30,7 @@ test "each star lists its begun shells and then its solved ones, and choosing on
 
   tab.click(row(1))
   expect tab.count(role(:dialog)) == 0 and tab.address() == "/?star=dwarf&shell=1"
-  finish(tab)
+  finish_by_keys(tab)
   tab.click("Build another")
   expect tab.address() == "/?star=dwarf&shell=3"
   tab.click("Previous shell")
@@ -40,15 +40,15 @@ test "each star lists its begun shells and then its solved ones, and choosing on
 test "Undo, Start over and a reload take back no hint and no solve, and later hints don't count" {
   set_time_limit(3m)
   tab = open_page()
-  for _ in 0..2 { tab.press("h") }
+  follow_hints(tab, 1)
   tab.click("Undo")
   tab.reload()
   tab.press("h")
-  finish(tab)
+  finish_by_keys(tab)
   expect verdict(tab) == "Solved with 2 hints"
 
   tab.click("Start over")
-  for _ in 0..2 { tab.press("h") }
+  follow_hints(tab, 1)
   tab.reload()
   expect status(tab) == "28 panels left to decide." and has_tick(tab)
   expect read_logbook(tab) == dwarfs("1 solved, 0 begun", ["Shell 1 Solved with 2 hints"])
@@ -57,16 +57,16 @@ test "Undo, Start over and a reload take back no hint and no solve, and later hi
 test "a hint about a mistake counts, and a shell that's full but wrong is only begun" {
   set_time_limit(3m)
   tab = open_page()
-  tab.click(css("#panel-0"))
-  for _ in 0..2 { tab.press("h") }
+  tab.click(wedge(0))
+  follow_hints(tab, 1)
   expect read_logbook(tab) == dwarfs("0 solved, 0 begun")
 
-  finish(tab, leave_out: [0])
+  finish_by_keys(tab, leave_out: [0])
   expect read_logbook(tab) == dwarfs("0 solved, 1 begun", ["Shell 1 1 panel left"])
   tab.click(css("#clue-0"))
-  tab.click(css("#panel-0"))
+  tab.click(wedge(0))
   expect read_logbook(tab) == dwarfs("0 solved, 1 begun", ["Shell 1 0 panels left"])
-  tab.click(css("#panel-0"))
+  tab.click(wedge(0))
   expect read_logbook(tab) == dwarfs("1 solved, 0 begun", ["Shell 1 Solved with 1 hint"])
 }
 
@@ -75,7 +75,7 @@ test "two tabs' hints add up, and an open logbook follows the other tab" {
   (first, second) = (open_page(), open_page())
   for tab in [first, second] { tab.press("h") }
   second.press("l")
-  finish(first)
+  finish_by_keys(first)
   expect logbook_lines(second) == dwarfs("1 solved, 0 begun", ["Shell 1 Solved with 2 hints"])
   expect read_logbook(first) == logbook_lines(second)
 }
@@ -84,32 +84,31 @@ test "a solve that couldn't be saved is kept, even where another tab's marks win
   set_time_limit(3m)
   first = open_page()
   first.set_storage_full(true)
-  finish(first)
+  finish_by_keys(first)
   first.set_storage_full(false)
-  open_page().click(css("#panel-9"))
+  open_page().click(wedge(9))
 
   first.click("Next shell")
   first.reload()
   first.click("Logbook")
   expect logbook_lines(first) == dwarfs("1 solved, 0 begun", ["Shell 1 Solved without hints"])
   first.click(row(1))
-  expect status(first) == "28 panels left to decide."
-    and first.count(css("#panel-9.mark-solid")) == 1
+  expect status(first) == "28 panels left to decide." and first.count(wedge(9, ".mark-solid")) == 1
 }
 
 test "L opens the logbook, no key plays until it's closed, and Enter chooses a row" {
   set_time_limit(2m)
   tab = open_page()
-  tab.click(css("#panel-9"))
+  tab.click(wedge(9))
   tab.press("l")
   for key in ["h", "n", "ctrl+z", "?"] { tab.press(key) }
   tab.press("escape")
-  expect tab.count(role(:dialog)) == 0 and tab.is_focused(css("#panel-9"))
+  expect tab.count(role(:dialog)) == 0 and tab.is_focused(wedge(9))
   expect status(tab) == "28 panels left to decide." and tab.texts(css(".dial .title")) == ["Azure"]
 
   // The focus is on a panel that the red dwarf doesn't have.
   tab.click("Blue giant")
-  tab.press_in(css("#panel-{set_puzzle(:giant, 1).orbits[0].panels.max() else 0}"), "l")
+  tab.press_in(wedge(set_puzzle(:giant, 1).orbits[0].panels.max() else 0), "l")
   tab.press_in(css(".shell-row"), "enter")
   settle()
   expect tab.address() == "/?star=dwarf&shell=1" and status(tab) == "28 panels left to decide."
@@ -118,7 +117,7 @@ test "L opens the logbook, no key plays until it's closed, and Enter chooses a r
 test "no key plays once another tab has taken away the row that had the focus" {
   set_time_limit(2m)
   (first, second) = (open_page(), open_page())
-  second.click(css("#panel-9"))
+  second.click(wedge(9))
   first.press("l")
   first.focus(css(".shell-row"))
   second.click("Undo")
@@ -143,7 +142,7 @@ test "an older save's shells are listed, and read just Solved whenever they're f
   expect becomes_true(1s, () => logbook_lines(tab) == expected)
 
   tab.click(row(2))
-  finish(tab, 2)
+  finish_by_keys(tab, 2)
   expect verdict(tab) == "Solved"
   expect read_logbook(tab) == dwarfs("2 solved, 0 begun", ["Shell 1 Solved", "Shell 2 Solved"])
 }
@@ -154,7 +153,7 @@ test "checking an older save writes nothing, and what it found is saved with the
   tab = open_older_save(save)
   settle()
   expect tab.stored(:unsent, "sun-shell") == save
-  tab.click(css("#panel-9"))
+  tab.click(wedge(9))
   saved = json.decode<Progress>(tab.stored(:unsent, "sun-shell") else "")
   expect saved.standing(Choice { star: :dwarf, number: 2 }) == :begun(24)
 }
@@ -179,7 +178,7 @@ test "Go to shell opens a number from 1 to 999,999, and refuses anything else" {
   expect tab.count(role(:dialog)) == 0 and tab.address() == "/?star=dwarf&shell=500"
   tab.press("l")
   go_to_shell(tab, "999,999")
-  finish(tab, 999_999)
+  finish_by_keys(tab, 999_999)
   expect verdict(tab) == "Solved without hints" and not tab.is_visible("Build another")
 }
 
@@ -211,7 +210,7 @@ test "Build another isn't offered once every higher shell is solved" {
 test "an older build's tab erases no solve, and a shell that it marks loses its count of hints" {
   set_time_limit(3m)
   tab = open_page()
-  finish(tab)
+  finish_by_keys(tab)
   tab.click("Next shell")
   tab.press("h")
 
@@ -262,7 +261,7 @@ test "a double click or tap on a row opens its shell, and does nothing more" {
 
 test "a click on a row's place a second later marks the panel that's there" {
   tab = open_page()
-  tab.click(css("#panel-0"))
+  tab.click(wedge(0))
   tab.click("Logbook")
   settle()
   press_twice(tab, css(".shell-row"), 1s, is_touch: each(false, true))

@@ -1,11 +1,9 @@
 import test_tabs { BrowserTab, css, open_blank_tab, wait }
 import ../helpers {
-  board, camera_of, givens, open_page, painted_shell, settle, status, store_marks,
+  board, camera_of, givens, open_page, painted_shell, settle, status, store_marks, wedge,
 }
 
 with test_tabs
-
-fn first_wedge(tab: BrowserTab) -> Text { tab.name_of(css("#panel-0")) }
 
 test "each star has its own planets, and the address names the puzzle" {
   set_time_limit(2m)
@@ -36,30 +34,30 @@ test "a link opens its puzzle, and so does the next visit" {
 
 test "marks outlast a reload, and a look at another puzzle" {
   tab = open_page()
-  tab.right_click(css("#panel-0"))
+  tab.right_click(wedge(0))
   tab.reload()
-  expect first_wedge(tab) == "Panel 1, open"
+  expect tab.name_of(wedge(0)) == "Panel 1, open"
   tab.click("Next shell")
   expect tab.is_disabled("Start over") and tab.is_disabled("Undo")
   tab.click("Previous shell")
-  expect first_wedge(tab) == "Panel 1, open"
+  expect tab.name_of(wedge(0)) == "Panel 1, open"
 }
 
 test "two tabs on one puzzle build the same shell" {
   set_time_limit(2m)
   (left, right) = (open_page(), open_page())
-  left.right_click(css("#panel-0"))
-  right.click(css("#panel-33"))
+  left.right_click(wedge(0))
+  right.click(wedge(33))
   expect status(left) == "27 panels left to decide." and status(right) == status(left)
   expect left.is_disabled("Undo")
   right.click("Undo")
-  expect first_wedge(left) == "Panel 1, open" and status(left) == "28 panels left to decide."
+  expect left.name_of(wedge(0)) == "Panel 1, open" and status(left) == "28 panels left to decide."
 }
 
 test "a tab that hasn't heard of another's marks doesn't erase them" {
   tab = open_page()
   store_marks(tab, "dwarf-1", "o##" + givens[3..], is_heard: false)
-  tab.click(css("#panel-33"))
+  tab.click(wedge(33))
   expect status(tab) == "25 panels left to decide."
   tab.reload()
   expect status(tab) == "25 panels left to decide."
@@ -67,12 +65,12 @@ test "a tab that hasn't heard of another's marks doesn't erase them" {
 
 test "a tab that's on another puzzle leaves this one alone" {
   (left, right) = (open_page(), open_page("/?star=dwarf&shell=2"))
-  left.right_click(css("#panel-0"))
+  left.right_click(wedge(0))
   right.click("Hint")
   right.click("Mark it")
   expect left.is_enabled("Undo")
   left.reload()
-  expect first_wedge(left) == "Panel 1, open"
+  expect left.name_of(wedge(0)) == "Panel 1, open"
 }
 
 test "an older build's save is carried on, and is left as it was in case of a rollback" {
@@ -86,10 +84,10 @@ test "an older build's save is carried on, and is left as it was in case of a ro
   tab.click("Next shell")
   tab.reload()
   tab.click("Red dwarf")
-  expect first_wedge(tab) == "Panel 1, open"
-  tab.right_click(css("#panel-0"))
+  expect tab.name_of(wedge(0)) == "Panel 1, open"
+  tab.right_click(wedge(0))
   tab.reload()
-  expect first_wedge(tab) == "Panel 1, solid"
+  expect tab.name_of(wedge(0)) == "Panel 1, solid"
   expect tab.stored(:local, "sun-shell") == older
 }
 
@@ -97,15 +95,15 @@ test "a save that's damaged gives a fresh puzzle" {
   tab = open_page()
   tab.store(:unsent, "sun-shell", each("\{", `{"shells": {"dwarf-1": "##o"}}`))
   tab.reload()
-  expect first_wedge(tab) == "Panel 1, undecided" and tab.is_disabled("Start over")
+  expect tab.name_of(wedge(0)) == "Panel 1, undecided" and tab.is_disabled("Start over")
 }
 
 test "the game goes on when nothing can be saved" {
   tab = open_page()
   tab.set_storage_full(true)
-  tab.click(css("#panel-0"))
-  tab.click(css("#panel-0"))
-  expect first_wedge(tab) == "Panel 1, open"
+  tab.click(wedge(0))
+  tab.click(wedge(0))
+  expect tab.name_of(wedge(0)) == "Panel 1, open"
 }
 
 test "a hint and a pointed panel don't follow the player to a smaller star" {
@@ -129,6 +127,6 @@ test "a hint and a pointed panel don't follow the player to a smaller star" {
 test "a hint is withdrawn when another tab changes the shell" {
   (left, right) = (open_page(), open_page())
   left.click("Hint")
-  right.click(css("#panel-33"))
+  right.click(wedge(33))
   expect left.is_visible("Hint") and not left.is_visible("Mark it")
 }

@@ -1,8 +1,9 @@
 import json
 import test_tabs { BrowserTab, css, role, wait }
 import ../helpers {
-  board, camera_of, dwarfs, finish, givens, has_tick, link_a, notices, open_page, painted_shell,
-  panel_named, read_logbook, settle, solution, status, store_marks, verdict,
+  board, camera_of, dwarfs, finish_by_keys, follow_hints, givens, has_tick, link_a, notices,
+  open_page, painted_shell, panel_named, read_logbook, settle, solution, status, store_marks,
+  verdict,
 }
 import ../progress { Choice, Progress }
 import ../rules/marks { Mark }
@@ -138,7 +139,7 @@ test "marks are ignored unless the address names both a star and a shell" {
 test "a blue giant's link, copied from the keyboard, opens the same in another browser" {
   set_time_limit(4m)
   tab = open_page("/?star=giant&shell=1")
-  for _ in 0..6 { tab.press("h") }
+  follow_hints(tab, 3)
   tab.press("c")
   link = tab.copied() else ""
   expect link.cut_text("&marks=").1?.size == 162
@@ -194,9 +195,10 @@ test "a link's marks that couldn't be saved are saved by the next move that has 
 test "a shell that had a hint in another browser doesn't read as solved without any" {
   set_time_limit(3m)
   phone = open_page(browser: "phone")
-  for key in ["h", "h", "c"] { phone.press(key) }
+  follow_hints(phone, 1)
+  phone.press("c")
   tab = open_page((phone.copied() else "").replace(site, ""))
-  finish(tab)
+  finish_by_keys(tab)
   expect verdict(tab) == "Solved"
   expect read_logbook(tab) == dwarfs("1 solved, 0 begun", ["Shell 1 Solved"])
 }
@@ -207,7 +209,7 @@ test "a link that changes nothing, or comes after the solve, leaves the verdict 
   tab.right_click(panel_named(1))
   tab.click(panel_named(3))
   tab.visit(link_a)
-  finish(tab)
+  finish_by_keys(tab)
   tab.visit(link_a)
   tab.click("Use the link's")
   expect status(tab) == "27 panels left to decide." and has_tick(tab)
@@ -228,7 +230,7 @@ test "a finished link shows its shell, which isn't solved until the player finis
   tab.reload()
   expect read_logbook(tab) == dwarfs("0 solved, 1 begun", ["Shell 1 0 panels left"])
   tab.click("Start over")
-  finish(tab)
+  finish_by_keys(tab)
   expect verdict(tab) == "Solved" and has_tick(tab)
 }
 
@@ -238,7 +240,7 @@ const two_left = "2 panels left to decide."
 // Marks all of the first shell rightly, but for Azure's Panels 1 and 2.
 fn nearly_finish() -> BrowserTab {
   tab = open_page()
-  finish(tab, leave_out: set_puzzle(:dwarf, 1).puzzle.plan.bands[0].panels[..2])
+  finish_by_keys(tab, leave_out: set_puzzle(:dwarf, 1).puzzle.plan.bands[0].panels[..2])
   tab
 }
 
