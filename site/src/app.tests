@@ -1,8 +1,9 @@
 import test_tabs { BrowserTab, css, wait }
 import ./helpers {
-  board, camera_of, click_panel, givens, lens_for, link_a, open_page, painted_mark, painted_shell,
-  press_twice, settle, status, store_marks, wedge,
+  Build, board, camera_of, click_panel, givens, lens_for, link_a, open_page, painted_mark,
+  painted_shell, press_twice, settle, status, store_marks, stored_save, wedge,
 }
+import ./progress { dwarf }
 import ./rules/marks { Mark, spell }
 import ./setter { set_puzzle }
 import ./space/camera { first_turn, spun }
@@ -107,7 +108,7 @@ test "nothing is cut off at any width, whatever the page is showing" {
   expect_to_fit(tab)
   tab.click("Hint")
   expect_to_fit(tab)
-  store_marks(tab, "dwarf-999998", spell(set_puzzle(:dwarf, 999_998).puzzle.solution))
+  store_marks(tab, :older, dwarf(999_998), spell(set_puzzle(:dwarf, 999_998).puzzle.solution))
   expect tab.is_visible("Build another")
   expect_to_fit(tab)
   tab.click("How to play")
@@ -184,7 +185,7 @@ fn after_closing(closer: Closer, is_double: Bool, is_touch: Bool) -> (Text, Text
     tab.click(closer.target)
   }
 
-  seen = (tab.screen(), tab.stored(:unsent, "sun-shell"))
+  seen = (tab.screen(), stored_save(tab))
   tab.close()
   seen
 }

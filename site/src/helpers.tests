@@ -1,5 +1,8 @@
 // Plays the page as a person would, and reads the panels back from the canvases' pixels.
+import json
 import test_tabs { BrowserTab, TabStorageArea, TestColor, css, open_blank_tab, role, wait }
+import ./progress { Choice, Progress, dwarf, older_save }
+import ./rules/game { Game }
 import ./rules/marks { Mark }
 import ./setter { set_puzzle }
 import ./space/camera { Camera, Lens, Pixel, Turn, first_turn }
@@ -200,16 +203,53 @@ pub fn verdict(tab: BrowserTab) -> Text { tab.texts(css(".desk .verdict")).join(
 
 pub fn has_tick(tab: BrowserTab) -> Bool { tab.count(role(:img, "Solved")) == 1 }
 
-// Saves one shell's marks, as an older build's tab would. A frozen tab doesn't hear of it.
-pub fn store_marks(tab: BrowserTab, shell: Str, marks: Str, is_heard: Bool = true) {
-  tab.store(:unsent, "sun-shell", "\{\"shells\": \{\"{shell}\": \"{marks}\"}}", is_heard: is_heard)
+pub fn stored_save(tab: BrowserTab) -> Text? { tab.stored(:unsent, "sun-shell") }
+
+pub fn stored_progress(tab: BrowserTab) -> Progress {
+  json.decode<Progress>(stored_save(tab) else return Progress())
 }
 
-// Opens the first puzzle as a player left it. With less motion, the planets stay where they start.
+// The first puzzle's saved marks, or its givens if there are none.
+pub fn stored_marks(tab: BrowserTab) -> Text {
+  saved = stored_progress(tab).marks(dwarf(1))
+  if saved.is_empty() { givens } else { marks.spell(saved) }
+}
+
+// Replaces the save from outside the page. A frozen tab doesn't hear of that.
+pub fn store_save(tab: BrowserTab, save: Str?, is_heard: Bool = true) {
+  tab.store(:unsent, "sun-shell", save, is_heard: is_heard)
+}
+
+// The build that another tab has.
+pub type Build = older | current
+
+// Saves a shell's marks as another tab would. The current build adds a move to the save. An older
+// one's save has only this shell, and no logbook.
+pub fn store_marks(
+  tab: BrowserTab,
+  build: Build,
+  choice: Choice,
+  spelled: Str,
+  is_heard: Bool = true,
+) {
+  save = match build {
+    :older => older_save([("{choice.star.name}-{choice.number}", spelled)])
+    :current => {
+      var theirs = stored_progress(tab)
+      puzzle = set_puzzle(choice.star, choice.number).puzzle
+      theirs.record(choice, Game(puzzle, marks.parse(spelled)))
+      json.encode(theirs)
+    }
+  }
+
+  store_save(tab, save, is_heard: is_heard)
+}
+
+// Opens the first puzzle as an older build left it. With less motion, the planets stay still.
 pub fn open_saved(marks: Str) -> BrowserTab {
   tab = open_page()
   tab.set_reduced_motion(true)
-  store_marks(tab, "dwarf-1", marks)
+  store_marks(tab, :older, dwarf(1), marks)
   tab.reload()
   settle()
   tab
@@ -218,7 +258,7 @@ pub fn open_saved(marks: Str) -> BrowserTab {
 // Loads the page with nothing stored but this, and doesn't wait for its shells to be checked.
 pub fn open_older_save(save: Str, area: TabStorageArea = :unsent) -> BrowserTab {
   tab = open_page()
-  tab.store(:unsent, "sun-shell", none, is_heard: false)
+  store_save(tab, none, is_heard: false)
   tab.store(area, "sun-shell", save, is_heard: false)
   tab.reload()
   tab

@@ -1,5 +1,6 @@
 import json
 import random
+import ./progress { older_save }
 import ./rules/marks { Mark, positions, spell }
 import ./setter { set_puzzle }
 
@@ -11,10 +12,6 @@ expect read_number("999,999") == 999_999 and read_number(" 1,000 ") == 1000
 expect read_number(each("", "0", "1000000", "1,000,000", "-1", "+1", "2.5", "1e3", "h")) is none
 expect read_number(each(",", "2,5", ",500", "500,", "1,0000", "1,,000", "0,500", "1 000")) is none
 expect read_number("9".repeat(30)) is none
-
-fn older_save(shells: Map<Text, Text>) -> Progress {
-  json.decode<Progress>("\{\"shells\": {json.encode(shells)}}")
-}
 
 fn lines(progress: Progress, star: Star) -> List<Text> {
   rows_of(progress, star).map(row => "{row.number}: {describe(row.standing)}")
@@ -31,7 +28,7 @@ test "an older save's shells wait to be checked, and a key that names no shell i
   keys: [Str] = [
     "dwarf-01", "dwarf-+2", "dwarf-0", "dwarf-1000000", "dwarf", "comet-1", "", "dwarf-1",
   ]
-  var progress = older_save(Map.of(keys, key => (Text(key), copy solution)))
+  var progress = json.decode<Progress>(older_save(keys.map(key => (Text(key), copy solution))))
   expect lines(progress, :dwarf) == ["1: Checking…"]
   expect heading(:dwarf, rows_of(progress, :dwarf)) == "Red dwarf: 0 solved, 0 begun"
   check_all(edit progress)
@@ -50,7 +47,7 @@ fn expect_next_unsolved(progress: Progress, solved: [Text]) {
 }
 
 test "any mix of an older save's shells is listed as a plain model says" {
-  var rng = random.new(each(1..=5)), shells = Map<Text, Text>()
+  var rng = random.new(each(1..=5)), shells = List<(Text, Text)>()
   var begun = List<Text>(), solved = List<Text>()
 
   // The save has them in the opposite order, and 9 comes before 10.
@@ -74,10 +71,10 @@ test "any mix of an older save's shells is listed as a plain model says" {
       :given_changed => marks[positions(puzzle.givens, :solid)[0]] = Mark.open
     }
 
-    shells["dwarf-{number}"] = spell(marks)
+    shells.push(("dwarf-{number}", spell(marks)))
   }
 
-  var progress = older_save(shells)
+  var progress = json.decode<Progress>(older_save(shells))
   expect_next_unsolved(progress, solved)
   check_all(edit progress)
   expect_next_unsolved(progress, solved)

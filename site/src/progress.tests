@@ -1,5 +1,12 @@
 import ./rules/puzzle { cube_puzzle }
 
+pub fn dwarf(number: Number) -> Choice { Choice { star: :dwarf, number } }
+
+// A save as an older build wrote it, which has each shell's key and marks, and no logbook.
+pub fn older_save(shells: List<(Text, Text)>) -> Text {
+  "\{\"shells\": {json.encode(Map.of(shells, shell => shell))}}"
+}
+
 expect Choice.read("giant", "12") == Choice { star: :giant, number: 12 }
 expect Choice.read("sun", "999999") == Choice { star: :sun, number: 999_999 }
 expect Choice.read("moon", "12") is none and Choice.read(none, "12") is none
@@ -56,10 +63,6 @@ table Stage | marks: Str {
 
 fn cube_at(stage: Stage) -> Game { Game(cube_puzzle(), parse(stage.marks)) }
 
-fn saved_by_older_build(marks: Str) -> Progress {
-  json.decode<Progress>(json.fill(`{"shells": {"dwarf-1": ?}}`, marks))
-}
-
 test "an older build's shell has no count of hints, unless its marks don't fit" {
   (marks, verdict) = each(
     (Stage.cleared.marks, "Solved"),
@@ -68,7 +71,7 @@ test "an older build's shell has no count of hints, unless its marks don't fit" 
     ("###", "Solved with 1 hint"),
     ("oo#o####", "Solved with 1 hint"),
   )
-  var progress = saved_by_older_build(marks)
+  var progress = json.decode<Progress>(older_save([("dwarf-1", marks)]))
   progress.count_hint(first, cube_puzzle())
   progress.record(first, cube_at(:cleared))
   expect progress.entry_for(first, cube_puzzle()).is_solved == (marks == Stage.finished.marks)
@@ -94,7 +97,7 @@ test "a link's marks don't solve a shell, and it's then never said to have had n
 }
 
 test "a link doesn't cost an older build's shell its solve" {
-  var progress = saved_by_older_build(Stage.finished.marks)
+  var progress = json.decode<Progress>(older_save([("dwarf-1", Stage.finished.marks)]))
   progress.record(first, cube_at(:begun), cause: :link)
   expect progress.standing(first) is some(:solved(_))
 }

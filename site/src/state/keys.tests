@@ -1,7 +1,8 @@
 import random
 import test_tabs { BrowserTab, css, role, wait }
 import ../helpers {
-  givens, open_page, open_saved, painted_shell, panel_named, solution, status, wedge,
+  Build, givens, open_page, open_saved, painted_shell, panel_named, solution, status, stored_save,
+  wedge,
 }
 import ../planets { Planet }
 import ../setter { Star, System, set_puzzle }
@@ -85,7 +86,7 @@ test "wherever the focus is, a key that's held marks just what one press of it d
     held.focus(place)
     hold(held, key)
     for tab in [pressed, held] { tab.press("escape") }  // L has opened the logbook.
-    expect (key, held.stored(:unsent, "sun-shell")) == (key, pressed.stored(:unsent, "sun-shell"))
+    expect (key, stored_save(held)) == (key, stored_save(pressed))
   }
 }
 

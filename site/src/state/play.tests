@@ -2,9 +2,10 @@ import json
 import random
 import test_tabs { BrowserTab, TabStorageArea, css, open_blank_tab, role, wait }
 import ../helpers {
-  dwarfs, finish_by_keys, follow_hints, givens, open_page, panel_named, read_logbook, settle,
-  status, store_marks, wedge,
+  Build, dwarfs, finish_by_keys, follow_hints, givens, open_page, panel_named, read_logbook, settle,
+  status, store_marks, store_save, stored_marks, stored_progress, stored_save, wedge,
 }
+import ../progress { dwarf, older_save }
 import ../rules/marks { parse, spell }
 
 with test_tabs
@@ -20,23 +21,12 @@ type Event =
   | look_away
   | other_tab(is_heard: Bool)
 
-fn stored_progress(tab: BrowserTab) -> Progress {
-  json.decode<Progress>(tab.stored(:unsent, "sun-shell") else "\{}")
-}
-
-fn dwarf(number: Number) -> Choice { Choice { star: :dwarf, number } }
-
-fn saved_marks(tab: BrowserTab) -> Text {
-  marks = stored_progress(tab).marks(dwarf(1))
-  if marks.is_empty() { givens } else { spell(marks) }
-}
-
 fn shows(tab: BrowserTab, marks: [Mark]) -> Bool {
   panels.all(panel => tab.count(wedge(panel, ".mark-{marks[panel].name}")) == 1)
 }
 
 // `shells` is what Undo and Redo go through, and another tab's mark starts that list again.
-fn compare_with_model(events: [Event]) {
+fn compare_with_model(events: [Event], other_build: Build) {
   tab = open_page()
   var shells = List.filled(1, parse(givens)), now = 0
   for event in events {
@@ -70,7 +60,7 @@ fn compare_with_model(events: [Event]) {
       :other_tab(is_heard) => {
         panel = panels[2..].first_where(it => next[it] == :undecided) else continue
         next[panel] = :solid
-        store_marks(tab, "dwarf-1", spell(next), is_heard: is_heard)
+        store_marks(tab, other_build, dwarf(1), spell(next), is_heard: is_heard)
         (shells, now) = ([next], 0)
         if not is_heard { continue }
       }
@@ -82,7 +72,7 @@ fn compare_with_model(events: [Event]) {
       shells.push(next)
     }
 
-    expect saved_marks(tab) == spell(shells[now])
+    expect stored_marks(tab) == spell(shells[now])
     expect shows(tab, shells[now])
   }
 }
@@ -96,32 +86,31 @@ const kinds: [Event] = [
 test "each move is made on the newest saved shell, and what's shown is what's saved" {
   set_time_limit(3m)
   var rng = random.new(each(1..=6))
-  compare_with_model(List.filled_by(40, _ => kinds[rng.below(kinds.size)]))
+  compare_with_model(List.filled_by(40, _ => kinds[rng.below(kinds.size)]), each(Build.all))
 }
 
 test "so is the first move after a save that the tab missed" {
   set_time_limit(2m)
   move = each(Event.press(true), :undo, :redo, :start_over, :look_away)
-  compare_with_model([:press(false), :press(false), :undo, :other_tab(false), move, :undo])
+  events: List<Event> = [:press(false), :press(false), :undo, :other_tab(false), move, :undo]
+  compare_with_model(events, each(Build.all))
 }
 
 test "a move is saved even if it takes back just the mark that the tab missed" {
   tab = open_page()
   tab.click(wedge(0))
-  var theirs = stored_progress(tab)
-  theirs.record(dwarf(1), Game(set_puzzle(:dwarf, 1).puzzle, parse("o" + givens[1..])))
-  tab.store(:unsent, "sun-shell", json.encode(theirs), is_heard: false)
+  store_marks(tab, :current, dwarf(1), "o" + givens[1..], is_heard: false)
   tab.right_click(wedge(0))
-  expect saved_marks(tab) == "#" + givens[1..]
+  expect stored_marks(tab) == "#" + givens[1..]
 }
 
 test "a hint about a mistake that another tab has mended clears nothing" {
   tab = open_page()
   tab.click(wedge(0))
   tab.click("Hint")
-  store_marks(tab, "dwarf-1", "o" + givens[1..], is_heard: false)
+  store_marks(tab, each(Build.all), dwarf(1), "o" + givens[1..], is_heard: false)
   tab.click("Clear it")
-  expect saved_marks(tab) == "o" + givens[1..] and tab.count(wedge(0, ".mark-open")) == 1
+  expect stored_marks(tab) == "o" + givens[1..] and tab.count(wedge(0, ".mark-open")) == 1
 }
 
 test "marks that couldn't be saved are kept in the tab, and saved once there's room" {
@@ -135,7 +124,7 @@ test "marks that couldn't be saved are kept in the tab, and saved once there's r
   tab.click("Previous shell")
   tab.set_storage_full(false)
   tab.click(wedge(9))
-  expect saved_marks(tab) == "o" + givens[1..9] + "o" + givens[10..]
+  expect stored_marks(tab) == "o" + givens[1..9] + "o" + givens[10..]
 }
 
 test "a tab whose save failed saves again, though another tab has saved meanwhile" {
@@ -207,10 +196,7 @@ fn compare_saves_with_model(mishaps: [Mishap]) {
         panel = shell.free[1..].first_where(it => shell.stored[it] == :undecided) else continue
         shell.stored[panel] = :solid
         shell.in_tab = shell.stored
-        var theirs = stored_progress(tab)
-        puzzle = set_puzzle(:dwarf, shell.number).puzzle
-        theirs.record(dwarf(shell.number), Game(puzzle, shell.stored))
-        tab.store(:unsent, "sun-shell", json.encode(theirs), is_heard: is_heard)
+        store_marks(tab, :current, dwarf(shell.number), spell(shell.stored), is_heard: is_heard)
         if not is_heard { continue }
       }
       :other_tab_visits(is_heard) => {
@@ -275,7 +261,7 @@ test "an Undo with nothing to undo still saves the marks on another shell" {
   tab.click("Next shell")
   tab.set_storage_full(false)
   tab.press("ctrl+z")
-  expect saved_marks(tab) == "#" + givens[1..] and tab.count(role(:alert)) == 0
+  expect stored_marks(tab) == "#" + givens[1..] and tab.count(role(:alert)) == 0
 }
 
 test "a tab that couldn't save even its visit still follows other tabs, and saves later" {
@@ -292,9 +278,9 @@ test "room that's made by clearing the save doesn't cost the marks that weren't 
   tab.set_storage_full(true)
   tab.click(wedge(0))
   tab.set_storage_full(false)
-  tab.store(:unsent, "sun-shell", none, is_heard: each(true, false))
+  store_save(tab, none, is_heard: each(true, false))
   tab.click("Next shell")
-  expect saved_marks(tab) == "o" + givens[1..]
+  expect stored_marks(tab) == "o" + givens[1..]
 }
 
 type Opening = page | reload | tab | next_shell | star | logbook_row | typed_number | unfit_link
@@ -333,14 +319,14 @@ test "no way of opening a shell writes where the marks are saved" {
   tab = open_page()
   match each(Save.nothing, :older, :current) {
     :nothing => {}
-    :older => store_marks(tab, "dwarf-1", "o" + givens[1..])
+    :older => store_marks(tab, :older, dwarf(1), "o" + givens[1..])
     :current => tab.click(wedge(0))
   }
 
-  (keys, save) = (tab.stored_keys(:unsent), tab.stored(:unsent, "sun-shell"))
+  (keys, save) = (tab.stored_keys(:unsent), stored_save(tab))
   for opening in Opening.all {
     open_by(tab, opening)
-    expect (opening, tab.stored(:unsent, "sun-shell")) == (opening, save)
+    expect (opening, stored_save(tab)) == (opening, save)
     expect tab.stored_keys(:unsent) == keys
   }
 }
@@ -353,7 +339,7 @@ test "a save that can't be read is reported until that's dismissed, and not on t
   set_time_limit(2m)
   damaged = `{"shells": {"dwarf-2": 7}}`
   tab = open_page()
-  tab.store(:unsent, "sun-shell", damaged)
+  store_save(tab, damaged)
   tab.reload()
   expect tab.is_visible(damage_notice)
   tab.click(wedge(9))
@@ -402,20 +388,20 @@ test "the notice shows on just the visit that sets a save aside, wherever that w
 test "a save that's damaged during a visit is reported by the move that sets it aside" {
   set_time_limit(2m)
   tab = open_page()
-  tab.store(:unsent, "sun-shell", "\{", is_heard: each(true, false))
+  store_save(tab, "\{", is_heard: each(true, false))
   tab.click(wedge(0))
   expect tab.is_visible(damage_notice) and tab.stored(:unsent, "sun-shell.unread") == "\{"
-  expect saved_marks(tab) == "#" + givens[1..]
+  expect stored_marks(tab) == "#" + givens[1..]
 }
 
 test "with no room to set a damaged save aside, it's reported once, and kept until there is" {
   set_time_limit(2m)
   tab = open_page()
-  tab.store(:unsent, "sun-shell", "\{")
+  store_save(tab, "\{")
   tab.set_storage_full(true)
   tab.reload()
   for _ in 0..2 { tab.click(wedge(0)) }
-  expect damage_notices(tab) == 1 and tab.stored(:unsent, "sun-shell") == "\{"
+  expect damage_notices(tab) == 1 and stored_save(tab) == "\{"
   tab.set_storage_full(false)
   tab.click(wedge(0))
   expect damage_notices(tab) == 1 and tab.stored(:unsent, "sun-shell.unread") == "\{"
@@ -429,7 +415,7 @@ test "a damaged save is set aside at once, even if an older build's save stands 
     "sun-shell",
     `{"numbers":{"dwarf":1},"shells":{"dwarf-1":"o` + givens[1..] + `"}}`,
   )
-  tab.store(:unsent, "sun-shell", "\{")
+  store_save(tab, "\{")
   tab.reload()
   expect tab.is_visible(damage_notice) and tab.stored(:unsent, "sun-shell.unread") == "\{"
   tab.reload()
@@ -437,8 +423,8 @@ test "a damaged save is set aside at once, even if an older build's save stands 
 }
 
 fn damage_save(tab: BrowserTab, is_heard: Bool = true) {
-  save = tab.stored(:unsent, "sun-shell") else ""
-  tab.store(:unsent, "sun-shell", save.first_bytes(save.size - 1), is_heard: is_heard)
+  save = stored_save(tab) else ""
+  store_save(tab, save.first_bytes(save.size - 1), is_heard: is_heard)
 }
 
 test "an open tab's marks outlast a damaged save that another tab sets aside" {
@@ -464,20 +450,20 @@ test "an open tab puts back its marks, solves and hints, however the save lost t
   setback = each(Setback.damage, :damage_over_older_save, :save_of_nothing, :earlier_save)
   tab = open_blank_tab()
   if setback == :damage_over_older_save {
-    tab.store(:local, "sun-shell", json.fill(`{"shells": {"dwarf-1": ?}}`, givens))
+    tab.store(:local, "sun-shell", older_save([("dwarf-1", givens)]))
   }
 
   first = open_page()
   first.click(wedge(0))
-  earlier = first.stored(:unsent, "sun-shell")
+  earlier = stored_save(first)
   first.click(wedge(9))
   first.click("Next shell")
   follow_hints(first, 1)
   finish_by_keys(first, 2)
   match setback {
     :damage | :damage_over_older_save => damage_save(first, is_heard: false)
-    :save_of_nothing => first.store(:unsent, "sun-shell", json.encode(Progress()))
-    :earlier_save => first.store(:unsent, "sun-shell", earlier)
+    :save_of_nothing => store_save(first, json.encode(Progress()))
+    :earlier_save => store_save(first, earlier)
   }
 
   second = open_page("/?star=dwarf&shell=2")
@@ -514,9 +500,9 @@ test "whatever a crash leaves in storage, and however full, all that was saved c
   set_time_limit(5m)
   tab = open_page()
   match each(none, some(Save.nothing), some(:older), some(:current)) {
-    none => tab.store(:unsent, "sun-shell", "\{")
+    none => store_save(tab, "\{")
     some(:nothing) => {}
-    some(:older) => store_marks(tab, "dwarf-1", "#" + givens[1..])
+    some(:older) => store_marks(tab, :older, dwarf(1), "#" + givens[1..])
     some(:current) => tab.click(wedge(0))
   }
 

@@ -1,9 +1,10 @@
 import test_tabs { BrowserTab, css, wait }
 import ../helpers {
-  ball, board, camera_of, click_panel, edge_color, finish_by_clicks, finish_by_keys, follow_hints,
-  givens, has_tick, open_page, open_saved, painted_mark, painted_shell, settle, solution, status,
-  store_marks, verdict, wedge,
+  Build, ball, board, camera_of, click_panel, edge_color, finish_by_clicks, finish_by_keys,
+  follow_hints, givens, has_tick, open_page, open_saved, painted_mark, painted_shell, settle,
+  solution, status, store_marks, store_save, stored_save, verdict, wedge,
 }
+import ../progress { Choice, Number, dwarf }
 import ../rules/game { Game }
 import ../rules/hint { hint_for }
 import ../rules/marks { spell }
@@ -55,7 +56,7 @@ test "that line goes with a mark, a hint, another shell or another tab's mark" {
     "mark" => tab.click(wedge(9))
     "hint" => tab.click("Hint")
     "shell" => for button in ["Next shell", "Previous shell"] { tab.click(button) }
-    else => store_marks(tab, "dwarf-1", "o" + givens[1..])
+    else => store_marks(tab, each(Build.all), dwarf(1), "o" + givens[1..])
   }
 
   expect not tab.is_visible(started_over)
@@ -73,7 +74,7 @@ test "that line stays through a bolted panel, an idle Redo, a turn and a change 
 test "Start over promises no Undo if another tab has already cleared the shell" {
   tab = open_page()
   tab.click(wedge(9))
-  store_marks(tab, "dwarf-1", givens, is_heard: false)
+  store_marks(tab, each(Build.all), dwarf(1), givens, is_heard: false)
   tab.click("Start over")
   expect tab.is_disabled("Undo") and status(tab).starts_with("Choose a planet")
 }
@@ -192,7 +193,7 @@ test "a hint that compares layouts draws each of them, and they agree on its pan
   set_time_limit(2m)
   tab = open_page("/?star=giant&shell=2")
   marks = spell(game_with_layouts().marks)
-  store_marks(tab, "giant-2", marks)
+  store_marks(tab, :older, Choice { star: :giant, number: 2 }, marks)
   tab.click("Hint")
   expect status(tab) == "Only 5 layouts keep the promise to Neve, and this panel is solid in each."
   expect tab.count(css(".ways .strip")) == 5
@@ -201,7 +202,7 @@ test "a hint that compares layouts draws each of them, and they agree on its pan
 }
 
 // The first red dwarf whose hints come to a bridge, with the marks at that point and the bridge.
-fn first_bridge() -> (Int, Text, Size) {
+fn first_bridge() -> (Number, Text, Size) {
   for number in 1..=20 {
     var game = Game(set_puzzle(:dwarf, number).puzzle)
     while hint_for(game) is some(:step(step)) {
@@ -220,13 +221,13 @@ test "a hint that rests on no band leaves the chosen planet alone, and marks its
   set_time_limit(2m)
   (number, marks, bridge) = first_bridge()
   tab = open_page("/?star=dwarf&shell={number}")
-  store_marks(tab, "dwarf-{number}", marks)
+  store_marks(tab, :older, dwarf(number), marks)
   tab.click(css("#clue-3"))
   tab.click("Hint")
   expect status(tab) == "A window here would cut the shell in two, so it's solid."
   expect tab.texts(css(".dial .title")) == ["Dusk"] and tab.count(css(".ways")) == 0
   tab.click("Mark it")
-  saved = tab.stored(:unsent, "sun-shell") else panic("a mark is saved")
+  saved = stored_save(tab) else panic("a mark is saved")
   expect saved.contains("{marks[..bridge]}#{marks[bridge + 1..]}")
 }
 
@@ -252,11 +253,11 @@ test "a hint counts once, with those of a tab that this one hasn't heard from" {
   set_time_limit(2m)
   tab = open_page()
   tab.press("h")
-  saved = tab.stored(:unsent, "sun-shell") else panic("a hint is saved")
-  tab.store(:unsent, "sun-shell", saved.replace(`"hints":1`, `"hints":2`), is_heard: false)
+  saved = stored_save(tab) else panic("a hint is saved")
+  store_save(tab, saved.replace(`"hints":1`, `"hints":2`), is_heard: false)
   tab.click("Next shell")
   tab.click("Previous shell")
-  tab.store(:unsent, "sun-shell", saved.replace(`"hints":1`, `"hints":3`), is_heard: false)
+  store_save(tab, saved.replace(`"hints":1`, `"hints":3`), is_heard: false)
   follow_hints(tab, 1)
   finish_by_keys(tab)
   expect verdict(tab) == "Solved with 4 hints"

@@ -1,10 +1,10 @@
-import json
 import test_tabs { BrowserTab, TabStorageArea, becomes_true, css, role, wait }
 import ../helpers {
-  dwarfs, finish_by_keys, follow_hints, givens, has_tick, logbook_lines, open_older_save, open_page,
-  press_twice, read_logbook, settle, status, verdict, wedge,
+  Build, dwarfs, finish_by_keys, follow_hints, givens, has_tick, logbook_lines, open_older_save,
+  open_page, press_twice, read_logbook, settle, status, store_save, stored_progress, stored_save,
+  verdict, wedge,
 }
-import ../progress { Progress }
+import ../progress { dwarf, older_save }
 import ../rules/marks { spell }
 import ../setter { set_puzzle }
 
@@ -152,10 +152,10 @@ test "checking an older save writes nothing, and what it found is saved with the
   save = `{"numbers":{"dwarf":1},"shells":{"dwarf-2":"#o.o.oo.#.o..oo.o#....o.......oo.#..#...#o"}}`
   tab = open_older_save(save)
   settle()
-  expect tab.stored(:unsent, "sun-shell") == save
+  expect stored_save(tab) == save
   tab.click(wedge(9))
-  saved = json.decode<Progress>(tab.stored(:unsent, "sun-shell") else "")
-  expect saved.standing(Choice { star: :dwarf, number: 2 }) == :begun(24)
+  saved = stored_progress(tab)
+  expect saved.standing(dwarf(2)) == :begun(24)
 }
 
 fn go_to_shell(tab: BrowserTab, typed: Str) {
@@ -196,13 +196,13 @@ test "Go to shell keeps to the current star, and closes the logbook even on the 
 test "Build another isn't offered once every higher shell is solved" {
   set_time_limit(2m)
   shells = [999_998, 999_999].map(number => {
-    "\"dwarf-{number}\": \"{spell(set_puzzle(:dwarf, number).puzzle.solution)}\""
+    ("dwarf-{number}", spell(set_puzzle(:dwarf, number).puzzle.solution))
   })
 
-  tab = open_older_save("\{\"shells\": \{{shells[0]}}}")
+  tab = open_older_save(older_save([shells[0]]))
   tab.visit("/?star=dwarf&shell=999998")
   expect tab.is_visible("Build another")
-  tab.store(:unsent, "sun-shell", "\{\"shells\": \{{shells.join(",")}}}")
+  store_save(tab, older_save(shells))
   expect verdict(tab) == "Solved" and not tab.is_visible("Build another")
   expect tab.is_enabled("Next shell")
 }
@@ -216,10 +216,10 @@ test "an older build's tab erases no solve, and a shell that it marks loses its 
 
   // That tab starts the first shell over and finishes the second, while this one is open or closed.
   second = spell(set_puzzle(:dwarf, 2).puzzle.solution)
-  theirs = json.fill(`{"shells": {"dwarf-1": ?, "dwarf-2": ?}}`, givens, second)
+  theirs = older_save([("dwarf-1", givens), ("dwarf-2", second)])
   is_open = each(true, false)
-  tab.store(:unsent, "sun-shell.replaced", tab.stored(:unsent, "sun-shell"), is_heard: is_open)
-  tab.store(:unsent, "sun-shell", theirs, is_heard: is_open)
+  tab.store(:unsent, "sun-shell.replaced", stored_save(tab), is_heard: is_open)
+  store_save(tab, theirs, is_heard: is_open)
   if not is_open { tab.reload() }
   settle()
   expected = dwarfs("2 solved, 0 begun", ["Shell 1 Solved without hints", "Shell 2 Solved"])

@@ -1,7 +1,9 @@
 import test_tabs { BrowserTab, css, open_blank_tab, wait }
 import ../helpers {
-  board, camera_of, givens, open_page, painted_shell, settle, status, store_marks, wedge,
+  Build, board, camera_of, givens, open_page, painted_shell, settle, status, store_marks,
+  store_save, wedge,
 }
+import ../progress { dwarf }
 
 with test_tabs
 
@@ -56,7 +58,7 @@ test "two tabs on one puzzle build the same shell" {
 
 test "a tab that hasn't heard of another's marks doesn't erase them" {
   tab = open_page()
-  store_marks(tab, "dwarf-1", "o##" + givens[3..], is_heard: false)
+  store_marks(tab, each(Build.all), dwarf(1), "o##" + givens[3..], is_heard: false)
   tab.click(wedge(33))
   expect status(tab) == "25 panels left to decide."
   tab.reload()
@@ -93,7 +95,7 @@ test "an older build's save is carried on, and is left as it was in case of a ro
 
 test "a save that's damaged gives a fresh puzzle" {
   tab = open_page()
-  tab.store(:unsent, "sun-shell", each("\{", `{"shells": {"dwarf-1": "##o"}}`))
+  store_save(tab, each("\{", `{"shells": {"dwarf-1": "##o"}}`))
   tab.reload()
   expect tab.name_of(wedge(0)) == "Panel 1, undecided" and tab.is_disabled("Start over")
 }

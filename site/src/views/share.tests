@@ -1,12 +1,10 @@
-import json
 import test_tabs { BrowserTab, css, role, wait }
 import ../helpers {
-  board, camera_of, dwarfs, finish_by_keys, follow_hints, givens, has_tick, link_a, notices,
+  Build, board, camera_of, dwarfs, finish_by_keys, follow_hints, givens, has_tick, link_a, notices,
   open_page, painted_shell, panel_named, read_logbook, settle, solution, status, store_marks,
-  verdict,
+  store_save, stored_progress, stored_save, verdict,
 }
-import ../progress { Choice, Progress }
-import ../rules/marks { Mark }
+import ../progress { Choice, dwarf }
 import ../setter { set_puzzle }
 
 with test_tabs
@@ -33,10 +31,10 @@ test "Copy link copies the plain address, and then the marks too" {
 test "copying changes nothing, and the link has no hint, nor anything else from the address" {
   tab = open_page("/?star=dwarf&shell=1&from=mail#top")
   tab.press("h")
-  (saved, hint) = (tab.stored(:unsent, "sun-shell"), status(tab))
+  (saved, hint) = (stored_save(tab), status(tab))
   tab.press_in("Copy link", each("enter", "space", "c"))
   expect tab.copied() == "{site}/?star=dwarf&shell=1" and tab.is_focused("Copy link")
-  expect tab.stored(:unsent, "sun-shell") == saved and status(tab) == hint
+  expect stored_save(tab) == saved and status(tab) == hint
 }
 
 test "holding C copies once" {
@@ -146,13 +144,10 @@ test "a blue giant's link, copied from the keyboard, opens the same in another b
 
   other = open_page(link.replace(site, ""), browser: "other")
   expect status(other) == "90 panels left to decide."
-  expect saved_giant(other) == saved_giant(tab) and saved_giant(tab).size == 162
+  giant = Choice { star: :giant, number: 1 }
+  marks = stored_progress(tab).marks(giant)
+  expect stored_progress(other).marks(giant) == marks and marks.size == 162
   expect other.texts(css(".tally")) == tab.texts(css(".tally"))
-}
-
-fn saved_giant(tab: BrowserTab) -> List<Mark> {
-  saved = json.decode<Progress>(tab.stored(:unsent, "sun-shell") else "")
-  saved.marks(Choice { star: :giant, number: 1 })
 }
 
 test "Undo brings back the marks that the shell had when I agreed to the link" {
@@ -160,7 +155,7 @@ test "Undo brings back the marks that the shell had when I agreed to the link" {
   tab = open_page()
   tab.click(panel_named(1))
   tab.visit(link_a)
-  store_marks(tab, "dwarf-1", "##" + givens[2..], is_heard: each(true, false))
+  store_marks(tab, each(Build.all), dwarf(1), "##" + givens[2..], is_heard: each(true, false))
   tab.click("Use the link's")
   expect first_panels(tab) == ["Panel 1, open", "Panel 2, undecided", "Panel 3, solid"]
   expect notices(tab).is_empty()
@@ -247,7 +242,7 @@ fn nearly_finish() -> BrowserTab {
 test "a link that would replace my marks changes nothing until I answer, and Escape keeps mine" {
   set_time_limit(3m)
   first = nearly_finish()
-  save = first.stored(:unsent, "sun-shell")
+  save = stored_save(first)
   tab = open_page(link_a)
   for _ in 0..2 {
     expect tab.is_visible(question) and tab.is_focused("Keep mine") and tab.address() == link_a
@@ -259,7 +254,7 @@ test "a link that would replace my marks changes nothing until I answer, and Esc
 
   tab.press("escape")
   expect status(tab) == two_left and tab.address() == plain and not tab.is_visible(question)
-  expect tab.stored(:unsent, "sun-shell") == save
+  expect stored_save(tab) == save
   for number in [1, 2] { tab.right_click(panel_named(number)) }
   expect verdict(tab) == "Solved without hints"
 }
@@ -313,7 +308,7 @@ test "a link that finds the save damaged asks about the marks that an open tab s
   set_time_limit(2m)
   tab = open_page()
   tab.click(panel_named(1))
-  tab.store(:unsent, "sun-shell", "\{")
+  store_save(tab, "\{")
   linked = open_page(link_a)
   wait(1s)
   expect linked.is_visible(question)

@@ -1,8 +1,9 @@
 import test_tabs { BrowserTab, TestColor, css, wait }
 import ../helpers {
-  board, click_panel, open_page, open_saved, settle, solution, status, store_marks,
+  Build, board, click_panel, open_page, open_saved, settle, solution, status, store_marks,
 }
 import ../paint/worlds { SkyTime, World, pixel_of, world_at }
+import ../progress { Choice, dwarf }
 import ../rules/marks { spell }
 import ../setter { Star, System, set_puzzle }
 import ../space/camera { Camera }
@@ -69,7 +70,7 @@ test "a larger star's planets are dark until its shell is solved, and then lit" 
   (waiting, woken) = (planets_in_view(tab, system, 0.0), planets_in_view(tab, system, 1.0))
   expect waiting.size >= 5 and woken.size >= 5
   for band in waiting { expect light_toward(tab, band, 0.0, system: system) < 130 }
-  store_marks(tab, "{system.star.name}-1", spell(system.puzzle.solution))
+  store_marks(tab, :older, Choice { star: system.star, number: 1 }, spell(system.puzzle.solution))
   settle()
 
   // A lit planet that's over a solid panel has three quarters of its color, and Marl's is just 210.
@@ -102,7 +103,7 @@ test "the last shell doesn't offer a next one" {
   set_time_limit(2m)
   tab = open_page("/?star=dwarf&shell=999999")
   marks = spell(set_puzzle(:dwarf, 999_999).puzzle.solution)
-  store_marks(tab, "dwarf-999999", marks)
+  store_marks(tab, :older, dwarf(999_999), marks)
   expect status(tab) == "Every planet has the daylight that it was promised."
   expect not tab.is_visible("Build another")
 }
