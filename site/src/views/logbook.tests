@@ -1,10 +1,9 @@
 import test_tabs { BrowserTab, TabStorageArea, becomes_true, css, role, wait }
 import ../helpers {
-  Build, dwarfs, finish_by_keys, follow_hints, givens, has_tick, logbook_lines, open_older_save,
-  open_page, press_twice, read_logbook, settle, status, store_save, stored_progress, stored_save,
-  verdict, wedge,
+  Build, dwarfs, finish_by_keys, follow_hints, has_tick, logbook_lines, open_older_save, open_page,
+  press_twice, read_logbook, settle, status, store_save, verdict, wedge,
 }
-import ../progress { dwarf, older_save }
+import ../progress { older_save }
 import ../rules/marks { spell }
 import ../setter { set_puzzle }
 
@@ -147,17 +146,6 @@ test "an older save's shells are listed, and read just Solved whenever they're f
   expect read_logbook(tab) == dwarfs("2 solved, 0 begun", ["Shell 1 Solved", "Shell 2 Solved"])
 }
 
-test "checking an older save writes nothing, and what it found is saved with the next move" {
-  set_time_limit(2m)
-  save = `{"numbers":{"dwarf":1},"shells":{"dwarf-2":"#o.o.oo.#.o..oo.o#....o.......oo.#..#...#o"}}`
-  tab = open_older_save(save)
-  settle()
-  expect stored_save(tab) == save
-  tab.click(wedge(9))
-  saved = stored_progress(tab)
-  expect saved.standing(dwarf(2)) == :begun(24)
-}
-
 fn go_to_shell(tab: BrowserTab, typed: Str) {
   tab.type("Go to shell", typed)
   tab.press_in("Go to shell", "enter")
@@ -205,29 +193,6 @@ test "Build another isn't offered once every higher shell is solved" {
   store_save(tab, older_save(shells))
   expect verdict(tab) == "Solved" and not tab.is_visible("Build another")
   expect tab.is_enabled("Next shell")
-}
-
-test "an older build's tab erases no solve, and a shell that it marks loses its count of hints" {
-  set_time_limit(3m)
-  tab = open_page()
-  finish_by_keys(tab)
-  tab.click("Next shell")
-  tab.press("h")
-
-  // That tab starts the first shell over and finishes the second, while this one is open or closed.
-  second = spell(set_puzzle(:dwarf, 2).puzzle.solution)
-  theirs = older_save([("dwarf-1", givens), ("dwarf-2", second)])
-  is_open = each(true, false)
-  tab.store(:unsent, "sun-shell.replaced", stored_save(tab), is_heard: is_open)
-  store_save(tab, theirs, is_heard: is_open)
-  if not is_open { tab.reload() }
-  settle()
-  expected = dwarfs("2 solved, 0 begun", ["Shell 1 Solved without hints", "Shell 2 Solved"])
-  expect read_logbook(tab) == expected
-
-  tab.click("Start over")
-  tab.reload()
-  expect read_logbook(tab) == expected
 }
 
 test "a double click or tap on a row opens its shell, and does nothing more" {

@@ -1,0 +1,65 @@
+// Opening a shell brings back its marks, and writes none.
+import test_tabs { BrowserTab, css }
+import ../helpers { givens, open_page, settle, store_marks, stored_save, wedge }
+import ../progress { dwarf }
+
+with test_tabs
+
+test "marks outlast a reload, and a look at another puzzle" {
+  tab = open_page()
+  tab.right_click(wedge(0))
+  tab.reload()
+  expect tab.name_of(wedge(0)) == "Panel 1, open"
+  tab.click("Next shell")
+  expect tab.is_disabled("Start over") and tab.is_disabled("Undo")
+  tab.click("Previous shell")
+  expect tab.name_of(wedge(0)) == "Panel 1, open"
+}
+
+type Opening = page | reload | tab | next_shell | star | logbook_row | typed_number | unfit_link
+
+fn open_by(tab: BrowserTab, opening: Opening) {
+  match opening {
+    :page => tab.visit("/?star=dwarf&shell=7")
+    :reload => tab.reload()
+    :tab => open_page("/?star=sun&shell=2").close()
+    :next_shell => tab.click("Next shell")
+    :star => tab.click("Yellow sun")
+    :logbook_row => {
+      tab.click("Logbook")
+      tab.press_in(
+        if tab.count(css(".shell-row")) > 0 { css(".shell-row") } else { "Close" },
+        "enter",
+      )
+    }
+    :typed_number => {
+      tab.click("Logbook")
+      tab.type("Go to shell", "9")
+      tab.press_in("Go to shell", "enter")
+    }
+    :unfit_link => tab.visit("/?star=dwarf&shell=3&marks=s")
+  }
+
+  settle()
+}
+
+type Save = nothing | older | current
+
+// A busy tab reads the save as it was when it got busy, so whatever it wrote could erase a move.
+// Any write to this area counts, since Stet then copies all of it for the next crash.
+test "no way of opening a shell writes where the marks are saved" {
+  set_time_limit(4m)
+  tab = open_page()
+  match each(Save.nothing, :older, :current) {
+    :nothing => {}
+    :older => store_marks(tab, :older, dwarf(1), "o" + givens[1..])
+    :current => tab.click(wedge(0))
+  }
+
+  (keys, save) = (tab.stored_keys(:unsent), stored_save(tab))
+  for opening in Opening.all {
+    open_by(tab, opening)
+    expect (opening, stored_save(tab)) == (opening, save)
+    expect tab.stored_keys(:unsent) == keys
+  }
+}
