@@ -198,3 +198,15 @@ test "two presses on whatever closes a dialog do just what one does" {
       == (closer, after_closing(closer, false, is_touch))
   }
 }
+
+test "a quick press that's far from the one that closed a dialog works as usual" {
+  tab = open_page()
+  tab.resize(1280, 800)
+  tab.click("Logbook")
+  settle()
+  tab.click("Close")
+  wait(100ms)
+  tab.click("Hint")
+  expect status(tab)
+    == "A window here would leave no room for Clover's dark stretch of 3, so it's solid."
+}

@@ -65,7 +65,7 @@ pub fn click_panel(
   }
 }
 
-fn press_at(tab: BrowserTab, target: Str, x: F64, y: F64, is_touch: Bool) {
+pub fn press_at(tab: BrowserTab, target: Str, x: F64, y: F64, is_touch: Bool = false) {
   if is_touch {
     tab.finger_down(target, x, y)
     tab.finger_up()
@@ -80,10 +80,10 @@ fn press_at(tab: BrowserTab, target: Str, x: F64, y: F64, is_touch: Bool) {
 pub fn press_twice(tab: BrowserTab, target: Str, gap: Duration, is_touch: Bool = false) {
   box = tab.bounding_box(target)
   (x, y) = (box.width / 2.0, box.height / 2.0)
-  press_at(tab, target, x, y, is_touch)
+  press_at(tab, target, x, y, is_touch: is_touch)
   wait(gap)
   page = tab.bounding_box(css("html"))
-  press_at(tab, css("html"), box.x + x - page.x, box.y + y - page.y, is_touch)
+  press_at(tab, css("html"), box.x + x - page.x, box.y + y - page.y, is_touch: is_touch)
 }
 
 // Each hint takes two presses of H: one shows it, and the next follows it.

@@ -1,6 +1,9 @@
 // Opening a shell brings back its marks, and writes none.
 import test_tabs { BrowserTab, css }
-import ../helpers { givens, open_page, settle, store_marks, stored_save, wedge }
+import ../helpers {
+  dwarfs, finish_by_keys, givens, notices, open_page, read_logbook, settle, store_marks, store_save,
+  stored_save, verdict, wedge,
+}
 import ../progress { dwarf }
 
 with test_tabs
@@ -62,4 +65,35 @@ test "no way of opening a shell writes where the marks are saved" {
     expect (opening, stored_save(tab)) == (opening, save)
     expect tab.stored_keys(:unsent) == keys
   }
+}
+
+// A real browser stored this, after red dwarf 1 was finished with no hint, two hints were followed
+// on red dwarf 2, and yellow sun 2 was opened.
+const sample_save = `{"last_star":"dwarf","numbers":{},"shells":{`
+  + `"dwarf-1":"o##oo#oooooo##o##o##o####o##o#o#o#o#oooo##",`
+  + `"dwarf-2":".o.o.oo.##o..oo.o#....o.......ooo#..#...#o"},"entries":{`
+  + `"dwarf-1":{"givens":"........o...#..#....o.#...#.o#.#o.o...o.#.",`
+  + `"is_solved":true,"hints":0,"is_linked":false},`
+  + `"dwarf-2":{"givens":".o.o.oo.#.o..oo.o#....o.......oo.#..#...#o",`
+  + `"is_solved":false,"hints":2,"is_linked":false}},`
+  + `"moves":{"dwarf-1":44,"dwarf-2":2},"counts_moves":true}`
+
+const sample_keys: [(Str, Str)] = [
+  ("last-star", "sun"), ("last-shell/dwarf", "2"), ("last-shell/sun", "2"), ("spare-number", "41"),
+]
+
+test "a sample of all that's stored opens with its last shells, marks, solves and hints" {
+  set_time_limit(3m)
+  tab = open_page()
+  store_save(tab, sample_save, is_heard: false)
+  for (key, text) in sample_keys { tab.store(:local, key, text) }
+  tab.visit("/")
+  settle()
+  expect tab.address() == "/?star=sun&shell=2" and notices(tab).is_empty()
+  expect read_logbook(tab)
+    == dwarfs("1 solved, 1 begun", ["Shell 2 23 panels left", "Shell 1 Solved without hints"])
+  tab.click("Red dwarf")
+  expect tab.address() == "/?star=dwarf&shell=2"
+  finish_by_keys(tab, 2)
+  expect verdict(tab) == "Solved with 2 hints"
 }

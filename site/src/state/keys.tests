@@ -1,8 +1,8 @@
 import random
 import test_tabs { BrowserTab, css, role, wait }
 import ../helpers {
-  Build, givens, open_page, open_saved, painted_shell, panel_named, solution, status, stored_save,
-  wedge,
+  Build, givens, notices, open_page, open_saved, painted_shell, panel_named, solution, status,
+  stored_save, wedge,
 }
 import ../planets { Planet }
 import ../setter { Star, System, set_puzzle }
@@ -213,4 +213,16 @@ test "no key for a planet or a hint moves a focus that's outside the ring" {
       expect place == css("body") or tab.is_focused(place)
     }
   }
+}
+
+test "no key opens another dialog or copies a link while the help or the logbook is open" {
+  tab = open_page()
+  tab.click("How to play")
+  for key in ["l", "c", "n", "h"] { tab.press(key) }
+  expect tab.count(css("dialog")) == 1 and notices(tab).is_empty()
+  tab.press("escape")
+  tab.click("Logbook")
+  for key in ["c", "escape"] { tab.press(key) }
+  expect tab.count(css("dialog")) == 0 and tab.copied() is none
+  expect tab.texts(css(".dial .title")) == ["Azure"] and tab.count(css("p.hint")) == 0
 }

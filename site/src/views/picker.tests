@@ -1,5 +1,5 @@
 import test_tabs { css, wait }
-import ../helpers { board, camera_of, givens, open_page, painted_shell, settle, status }
+import ../helpers { board, camera_of, givens, notices, open_page, painted_shell, settle, status }
 
 with test_tabs
 
@@ -46,4 +46,13 @@ test "a hint and a pointed panel don't follow the player to a smaller star" {
   settle()
   expect tab.count(css(".crossed")) == 0 and tab.count(css("p.hint")) == 0
   expect status(tab).starts_with("Choose a planet")
+}
+
+test "an address that names only a star or only a shell opens the last shell, with no notice" {
+  set_time_limit(2m)
+  tab = open_page()
+  for address in ["/?star=sun&shell=7", "/?star=giant", "/?shell=3"] {
+    tab.visit(address)
+    expect tab.address() == "/?star=sun&shell=7" and notices(tab).is_empty()
+  }
 }

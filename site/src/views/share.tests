@@ -1,8 +1,8 @@
 import test_tabs { BrowserTab, css, role, wait }
 import ../helpers {
   Build, board, camera_of, dwarfs, finish_by_keys, follow_hints, givens, has_tick, link_a, notices,
-  open_page, painted_shell, panel_named, read_logbook, settle, solution, status, store_marks,
-  store_save, stored_progress, stored_save, verdict,
+  open_page, painted_shell, panel_named, press_at, read_logbook, settle, solution, status,
+  store_marks, store_save, stored_progress, stored_save, verdict,
 }
 import ../progress { Choice, dwarf }
 import ../setter { set_puzzle }
@@ -313,4 +313,69 @@ test "a link that finds the save damaged asks about the marks that an open tab s
   wait(1s)
   expect linked.is_visible(question)
   for it in [tab, linked] { expect status(it) == "28 panels left to decide." }
+}
+
+test "a click outside the question doesn't answer it, and Keep mine leaves a solved shell alone" {
+  set_time_limit(3m)
+  tab = open_page()
+  tab.resize(1280, 800)
+  follow_hints(tab, 29)
+  tab.visit(link_a)
+  settle()
+  (box, globe) = (tab.bounding_box(css("dialog")), tab.bounding_box(board(:globe)))
+  (x, y) = (globe.x + globe.width / 2.0 - box.x, globe.y + globe.height / 2.0 - box.y)
+  expect tab.is_visible(question) and not (0.0 <= x <= box.width and 0.0 <= y <= box.height)
+  press_at(tab, css("dialog"), x, y)
+  wait(1s)
+  expect tab.is_visible(question)
+  tab.click("Keep mine")
+  expect verdict(tab) == "Solved with 29 hints" and tab.is_disabled("Undo")
+  expect tab.address() == plain
+}
+
+test "a link that has only the bolted panels asks too, and then counts as a link" {
+  set_time_limit(3m)
+  tab = open_page()
+  tab.click(panel_named(1))
+  tab.visit("{plain}&marks=uuuuuuuuouuusuusuuuuousuuusuosusououuuousu")
+  expect tab.is_visible(question)
+  tab.click("Use the link's")
+  wait(1s)
+  expect tab.is_disabled("Start over") and tab.is_enabled("Undo")
+  expect read_logbook(tab) == dwarfs("0 solved, 0 begun")
+  finish_by_keys(tab)
+  expect verdict(tab) == "Solved"
+}
+
+test "when two tabs ask about one link, each answers for itself and follows the other's marks" {
+  set_time_limit(3m)
+  first = open_page()
+  first.click(panel_named(1))
+  (second, third) = (open_page(link_a), open_page(link_a))
+  second.click("Use the link's")
+  expect third.is_visible(question) and status(third) == "27 panels left to decide."
+  third.click("Keep mine")
+  wait(1s)
+  tabs = [first, second, third]
+  for tab in tabs { expect status(tab) == "27 panels left to decide." }
+  expect tabs.map(tab => tab.is_enabled("Undo")) == [false, true, false]
+  second.click("Undo")
+  for tab in tabs {
+    expect status(tab) == "28 panels left to decide." and first_panels(tab)[0] == "Panel 1, solid"
+  }
+}
+
+// The damaged save keeps the link waiting for half a second.
+test "the question can open over another dialog, which is still there after the answer" {
+  set_time_limit(2m)
+  tab = open_page()
+  tab.click(panel_named(1))
+  store_save(tab, "\{")
+  linked = open_page(link_a)
+  linked.press(each("l", "?"))
+  expect linked.count(css("dialog")) == 1 and not linked.is_visible(question)
+  wait(1s)
+  expect linked.count(css("dialog")) == 2
+  linked.click("Keep mine")
+  expect linked.count(css("dialog")) == 1 and not linked.is_visible(question)
 }
