@@ -1,4 +1,5 @@
 """Opens the built site in a real Chromium, for the mishaps that a page test can't cause."""
+import contextlib
 import copy
 import functools
 import http.server
@@ -6,11 +7,21 @@ import json
 import os
 import shutil
 import signal
+import tempfile
 import threading
 import time
 
 ADVICE = "document.querySelector('.advice')?.innerText"
+CLICK = "dispatchEvent(new MouseEvent('click', { bubbles: true }))"
 ROWS = "[...document.querySelectorAll('.shell-row')].map(row => row.textContent)"
+
+
+def button(name):
+    """A script that finds a button by its label, or else by its words."""
+    return (
+        "[...document.querySelectorAll('button')]"
+        f".find(it => (it.ariaLabel ?? it.textContent.trim()) == {json.dumps(name)})"
+    )
 
 
 class QuietHandler(http.server.SimpleHTTPRequestHandler):
@@ -27,9 +38,18 @@ def serve_site(handler_type=QuietHandler):
 
 
 class Chromium:
-    """A browser, and its first tab. It's killed, as by a crash, at the end of its `with`."""
+    """A browser with nothing saved, and its first tab. Both last until the end of the `with`."""
 
-    def __init__(self, profile):
+    def __enter__(self):
+        self.profile = tempfile.TemporaryDirectory(ignore_cleanup_errors=True)
+        self.start()
+        return self
+
+    def __exit__(self, *_):
+        self.kill()
+        self.profile.cleanup()
+
+    def start(self):
         program = os.getenv("CHROME") or os.getenv("CHROME_PATH") or shutil.which("chromium")
         flags = ["--headless", "--remote-debugging-pipe", "--window-size=1280,800"]
         if os.geteuid() == 0:
@@ -39,7 +59,7 @@ class Chromium:
         (its_input, self.commands), (self.answers, its_output) = os.pipe(), os.pipe()
         self.process = os.posix_spawn(
             program,
-            [program, *flags, f"--user-data-dir={profile}"],
+            [program, *flags, f"--user-data-dir={self.profile.name}"],
             os.environ,
             file_actions=[
                 (os.POSIX_SPAWN_DUP2, its_input, 3),
@@ -51,14 +71,28 @@ class Chromium:
         os.close(its_input)
         os.close(its_output)
         self.unread, self.session = bytearray(), {}
-
-    def __enter__(self):
         self.session = self.open_tab("about:blank").session
-        return self
 
-    def __exit__(self, *_):
+    def kill(self):
         os.killpg(self.process, signal.SIGKILL)
         os.waitpid(self.process, 0)
+
+    def restart(self):
+        """Closes the browser properly, and starts it again with one blank tab."""
+        self.call("Browser.close")
+        os.waitid(os.P_PID, self.process, os.WEXITED | os.WNOWAIT)
+        self.kill()
+        self.start()
+
+    @contextlib.contextmanager
+    def just_before_crash(self):
+        """Crashes before localStorage has the `with`'s writes on disk, and starts again."""
+        # Chromium puts a visit's first writes on disk in five seconds, and later ones in a minute.
+        time.sleep(7)
+        yield
+        time.sleep(4)
+        self.kill()
+        self.start()
 
     def open_tab(self, address, background=False):
         """Returns another tab, without waiting for its page."""
@@ -67,11 +101,6 @@ class Chromium:
         target = tab.call("Target.createTarget", url=address, background=background)
         tab.session = tab.call("Target.attachToTarget", flatten=True, **target)
         return tab
-
-    def quit(self):
-        """Closes the browser properly."""
-        self.call("Browser.close")
-        os.waitid(os.P_PID, self.process, os.WEXITED | os.WNOWAIT)
 
     def call(self, method, **params):
         command = {"id": 1, "method": method, "params": params, **self.session}
@@ -93,10 +122,10 @@ class Chromium:
         return answer["result"].get("value")
 
     def click(self, selector):
-        self.run(
-            f"document.querySelector({json.dumps(selector)})"
-            ".dispatchEvent(new MouseEvent('click', { bubbles: true }))"
-        )
+        self.run(f"document.querySelector({json.dumps(selector)}).{CLICK}")
+
+    def click_button(self, name):
+        self.run(f"{button(name)}.{CLICK}")
 
     def expect_soon(self, script, expected, what):
         deadline = time.monotonic() + 20
@@ -115,10 +144,11 @@ class Chromium:
         self.visit(self.run("location.href"))
 
     def follow_hints(self, count):
-        for _ in range(2 * count):
-            self.click(".buttons > :last-child")  # This shows a hint, and then follows it.
+        for _ in range(count):
+            self.click_button("Hint")
+            self.click_button("Mark it")
 
     def expect_rows(self, rows, what):
-        self.click(".logbook-button")
+        self.click_button("Logbook")
         self.expect_soon(ROWS, rows, what)
-        self.click("[aria-label=Close]")
+        self.click_button("Close")

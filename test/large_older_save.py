@@ -1,7 +1,6 @@
 #!/usr/bin/env -S python3 -B
 """The page can be used while an older save's 200 giants are checked, with or without a worker."""
 import json
-import tempfile
 import time
 
 from chromium import ADVICE, Chromium, QuietHandler, serve_site
@@ -21,26 +20,25 @@ class NoWorker(QuietHandler):
 
 for handler in [QuietHandler, NoWorker]:
     site = serve_site(handler)
-    with tempfile.TemporaryDirectory(ignore_cleanup_errors=True) as profile:
-        with Chromium(profile) as browser:
-            browser.visit(site)
-            browser.click("#panel-9")
-            key = "Object.keys(localStorage).find(key => key.endsWith('/sun-shell'))"
-            browser.expect_soon(f"!!{key}", True, "there is a save to replace")
-            browser.run(f"localStorage.setItem({key}, {json.dumps(older_save)})")
-            browser.run("document.querySelector('.dial').remove()")
+    with Chromium() as browser:
+        browser.visit(site)
+        browser.click("#panel-9")
+        key = "Object.keys(localStorage).find(key => key.endsWith('/sun-shell'))"
+        browser.expect_soon(f"!!{key}", True, "there is a save to replace")
+        browser.run(f"localStorage.setItem({key}, {json.dumps(older_save)})")
+        browser.run("document.querySelector('.dial').remove()")
 
-            # This takes about a second, and would take a minute if it waited for the giants.
-            start = time.monotonic()
-            browser.visit(site)
-            browser.click(".logbook-button")
-            browser.expect_soon(f"{STANDINGS}.at(-1)", "Checking…", "the logbook opens")
-            assert time.monotonic() - start < 10, "the page and the logbook open without waiting"
+        # This takes about a second, and would take a minute if it waited for the giants.
+        start = time.monotonic()
+        browser.visit(site)
+        browser.click_button("Logbook")
+        browser.expect_soon(f"{STANDINGS}.at(-1)", "Checking…", "the logbook opens")
+        assert time.monotonic() - start < 10, "the page and the logbook open without waiting"
 
-            browser.expect_soon(f"{STANDINGS}[0]", "24 panels left", "the dwarf is checked")
-            browser.expect_soon(f"{STANDINGS}.length < 199", True, "the giants are being checked")
-            browser.click("[aria-label=Close]")
-            browser.click("#panel-9")
-            browser.expect_soon(ADVICE, "28 panels left to decide.", "a move is made meanwhile")
-            browser.click(".logbook-button")
-            browser.expect_soon(f"{STANDINGS}.at(-1)", "Checking…", "there are giants left")
+        browser.expect_soon(f"{STANDINGS}[0]", "24 panels left", "the dwarf is checked")
+        browser.expect_soon(f"{STANDINGS}.length < 199", True, "the giants are being checked")
+        browser.click_button("Close")
+        browser.click("#panel-9")
+        browser.expect_soon(ADVICE, "28 panels left to decide.", "a move is made meanwhile")
+        browser.click_button("Logbook")
+        browser.expect_soon(f"{STANDINGS}.at(-1)", "Checking…", "there are giants left")

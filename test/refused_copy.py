@@ -1,8 +1,6 @@
 #!/usr/bin/env -S python3 -B
 """If the browser won't copy a link, it's shown in full and selected, in whatever folder it's in."""
-import tempfile
-
-from chromium import Chromium, QuietHandler, serve_site
+from chromium import Chromium, QuietHandler, button, serve_site
 
 FIELD = "document.querySelector('dialog textarea')"
 FOCUS = "document.activeElement"
@@ -26,22 +24,21 @@ def press(browser, key, code):
 plain = f"{serve_site(NoClipboard)}/games/shell/?star=dwarf&shell=1"
 link = f"{plain}&marks={MARKS}"
 
-with tempfile.TemporaryDirectory(ignore_cleanup_errors=True) as profile:
-    with Chromium(profile) as browser:
-        browser.visit(f"{plain}&from=mail#top")
-        for _ in range(2):
-            browser.click("#panel-0")
+with Chromium() as browser:
+    browser.visit(f"{plain}&from=mail#top")
+    for _ in range(2):
+        browser.click("#panel-0")
 
-        for close in [lambda: press(browser, "Escape", 27), lambda: browser.click("dialog button")]:
-            browser.run("document.querySelector('.copy-link').focus()")
-            press(browser, "c", 67)
-            browser.expect_soon(f"{FIELD}?.value", link, "the link is shown")
-            selected = f"{FOCUS}.value?.slice({FOCUS}.selectionStart, {FOCUS}.selectionEnd)"
-            browser.expect_soon(selected, link, "the link is selected")
-            browser.expect_soon("document.querySelectorAll('.toast').length", 0, "no notice shows")
+    for close in [lambda: press(browser, "Escape", 27), lambda: browser.click_button("Done")]:
+        browser.run(f"{button('Copy link')}.focus()")
+        press(browser, "c", 67)
+        browser.expect_soon(f"{FIELD}?.value", link, "the link is shown")
+        selected = f"{FOCUS}.value?.slice({FOCUS}.selectionStart, {FOCUS}.selectionEnd)"
+        browser.expect_soon(selected, link, "the link is selected")
+        browser.expect_soon("document.querySelectorAll('.toast').length", 0, "no notice shows")
 
-            press(browser, "h", 72)
-            close()
-            browser.expect_soon(f"!!{FIELD}", False, "the dialog closes")
-            browser.expect_soon(f"{FOCUS}.innerText", "Copy link", "the focus goes back")
-            browser.expect_soon("!!document.querySelector('p.hint')", False, "H showed no hint")
+        press(browser, "h", 72)
+        close()
+        browser.expect_soon(f"!!{FIELD}", False, "the dialog closes")
+        browser.expect_soon(f"{FOCUS}.innerText", "Copy link", "the focus goes back")
+        browser.expect_soon("!!document.querySelector('p.hint')", False, "H showed no hint")

@@ -1,11 +1,10 @@
 #!/usr/bin/env -S python3 -B
 """A blue giant's tab, which is slow to open, erases nothing that another tab saves meanwhile."""
-import tempfile
 import time
 
-from chromium import ADVICE, Chromium, serve_site
+from chromium import ADVICE, Chromium, button, serve_site
 
-CAN_UNDO = "!document.querySelector('.buttons > :first-child').disabled"
+CAN_UNDO = f"!{button('Undo')}.disabled"
 LEFT = "27 panels left to decide."
 site = serve_site()
 giant, dwarf = f"{site}/?star=giant&shell=5", f"{site}/?star=dwarf&shell=1"
@@ -40,6 +39,5 @@ def open_link_meanwhile(browser, delay):
 
 for check, delays in [(mark_meanwhile, [0.1, 0.2, 0.3, 0.4]), (open_link_meanwhile, [0, 0.1, 0.2])]:
     for delay in delays:
-        with tempfile.TemporaryDirectory(ignore_cleanup_errors=True) as profile:
-            with Chromium(profile) as browser:
-                check(browser, delay)
+        with Chromium() as browser:
+            check(browser, delay)

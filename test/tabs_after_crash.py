@@ -1,6 +1,5 @@
 #!/usr/bin/env -S python3 -B
 """A solve outlasts a crash, though a blue giant's tab is slow to open beside its own."""
-import tempfile
 import time
 
 from chromium import Chromium, serve_site
@@ -9,27 +8,21 @@ SOLVED = ["Shell 1 Solved with 29 hints"]
 site = serve_site()
 giant, dwarf = f"{site}/?star=giant&shell=5", f"{site}/?star=dwarf&shell=1"
 
-with tempfile.TemporaryDirectory(ignore_cleanup_errors=True) as profile:
-    with Chromium(profile) as browser:
-        browser.visit(giant)
-        tab = browser.open_tab(dwarf)
-        tab.wait_for_page()
-
-        # Chromium puts a visit's first writes on disk in five seconds, and later ones in a minute.
-        time.sleep(7)
+with Chromium() as browser:
+    browser.visit(giant)
+    tab = browser.open_tab(dwarf)
+    tab.wait_for_page()
+    with browser.just_before_crash():
         tab.follow_hints(29)
         tab.expect_rows(SOLVED, "before the kill")
-        time.sleep(4)
 
-    with Chromium(profile) as browser:
-        tabs = [browser.open_tab(giant, background=True), browser.open_tab(dwarf)]
-        for tab in tabs:
-            tab.wait_for_page()
-        time.sleep(3)
-        tab.reload()
-        tab.expect_rows(SOLVED, "after the kill and a reload")
-        browser.quit()
+    tabs = [browser.open_tab(giant, background=True), browser.open_tab(dwarf)]
+    for tab in tabs:
+        tab.wait_for_page()
+    time.sleep(3)
+    tab.reload()
+    tab.expect_rows(SOLVED, "after the kill and a reload")
 
-    with Chromium(profile) as browser:
-        browser.visit(dwarf)
-        browser.expect_rows(SOLVED, "after a restart")
+    browser.restart()
+    browser.visit(dwarf)
+    browser.expect_rows(SOLVED, "after a restart")

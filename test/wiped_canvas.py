@@ -1,7 +1,5 @@
 #!/usr/bin/env -S python3 -B
 """Each canvas comes back after the browser has wiped it, as it does if the GPU is reset."""
-import tempfile
-
 from chromium import Chromium, serve_site
 
 IS_PAINTED = """(canvas => canvas
@@ -15,13 +13,12 @@ WIPE = """(canvas => {
   canvas.dispatchEvent(new Event('contextrestored'))
 })"""
 
-with tempfile.TemporaryDirectory(ignore_cleanup_errors=True) as profile:
-    with Chromium(profile) as browser:
-        browser.visit(serve_site())
-        classes = browser.run("[...document.querySelectorAll('canvas')].map(it => it.className)")
-        assert classes, "the page has canvases"
-        for at, name in enumerate(classes):
-            canvas = f"document.querySelectorAll('canvas')[{at}]"
-            browser.expect_soon(f"{IS_PAINTED}({canvas})", True, f"{name} is painted")
-            browser.run(f"{WIPE}({canvas})")
-            browser.expect_soon(f"{IS_PAINTED}({canvas})", True, f"{name} is painted again")
+with Chromium() as browser:
+    browser.visit(serve_site())
+    classes = browser.run("[...document.querySelectorAll('canvas')].map(it => it.className)")
+    assert classes, "the page has canvases"
+    for at, name in enumerate(classes):
+        canvas = f"document.querySelectorAll('canvas')[{at}]"
+        browser.expect_soon(f"{IS_PAINTED}({canvas})", True, f"{name} is painted")
+        browser.run(f"{WIPE}({canvas})")
+        browser.expect_soon(f"{IS_PAINTED}({canvas})", True, f"{name} is painted again")
