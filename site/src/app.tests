@@ -1,9 +1,9 @@
 import test_tabs { BrowserTab, css, wait }
+import ./choice { dwarf }
 import ./helpers {
   Build, board, camera_of, click_panel, givens, lens_for, link_a, open_page, painted_mark,
   painted_shell, press_twice, settle, status, store_marks, stored_save, wedge,
 }
-import ./progress { dwarf }
 import ./rules/marks { Mark, spell }
 import ./setter { set_puzzle }
 import ./space/camera { first_turn, spun }

@@ -1,7 +1,8 @@
 // Plays the page as a person would, and reads the panels back from the canvases' pixels.
 import json
 import test_tabs { BrowserTab, TabStorageArea, TestColor, css, open_blank_tab, role, wait }
-import ./progress { Choice, Progress, dwarf, older_save }
+import ./choice { Choice, dwarf }
+import ./progress { Progress, older_save }
 import ./rules/game { Game }
 import ./rules/marks { Mark }
 import ./setter { set_puzzle }

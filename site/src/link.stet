@@ -1,5 +1,5 @@
 // A shell's address, and the marks that it can carry.
-import ./progress { Choice }
+import ./choice { Choice }
 import ./rules/marks { Mark, fits, keeps }
 
 // These letters are these marks, with one for each panel.

@@ -1,5 +1,6 @@
 // What the logbook lists, and in what words.
-import ./progress { Choice, Number, Progress, Standing, last_number }
+import ./choice { Choice, Number, last_number }
+import ./progress { Progress, Standing }
 import ./setter { Star, System }
 
 pub data Row { key number: Number, standing: Standing }

@@ -1,30 +1,13 @@
-// Which puzzle is meant, and what's remembered from one visit to the next.
+// The save: each shell's marks, solve and hints, as they're remembered from one visit to the next.
 import json { Json }
+import ./choice { Choice, Number }
 import ./entry { Entry, remembers }
 import ./rules/game { Game }
 import ./rules/marks { Mark, fits, keeps, parse, spell }
 import ./rules/puzzle { Puzzle }
 import ./setter { Star }
 
-pub const last_number = 999_999
-pub type Number = Int where 1 <= it <= last_number
-
-pub data Choice { star: Star, number: Number }
-
-// Reads the two parts of an address such as ?star=sun&shell=12.
-pub fn Choice.read(star: Str?, number: Str?) -> Choice? {
-  Choice { star: try Star.from_name(try star), number: try Number.of(try (try number).to_int()) }
-}
-
-fn Choice.key(self) -> Text { "{@star.name}-{@number}" }
-
-fn Choice.from_key(key: Str) -> Choice? {
-  (star, number) = key.cut('-')
-  Choice.read(star, number)
-}
-
-// How a shell is listed in the logbook. It's unchecked until its puzzle has been set.
-pub type Standing = begun(left: Size) | solved(Entry) | unchecked
+part standings
 
 // What changed a shell's marks. Undo and Redo are its history, and can bring back a link's marks.
 pub type Cause = hand | history | link
@@ -59,9 +42,10 @@ pub fn Progress.new() -> Progress { Progress { counts_moves: true } }
 // An older build's save, as what came before every move, and not as another tab's latest work.
 pub fn Progress.as_start(self) -> Progress { Progress { ..self, counts_moves: true } }
 
-pub fn Progress.latest(self) -> Choice { @latest_of(@last_star) }
+// The shell that an older build last had open. This build keeps its visits in state/visits.stet.
+pub fn Progress.older_visit(self) -> Choice { @older_visit_to(@last_star) }
 
-pub fn Progress.latest_of(self, star: Star) -> Choice {
+pub fn Progress.older_visit_to(self, star: Star) -> Choice {
   Choice { star, number: @numbers.get(star.name) else 1 }
 }
 
@@ -171,58 +155,6 @@ spec fn changes_only(choice: Choice, later: Progress, progress: Progress) -> Boo
         and later.entries.get(key) == progress.entries.get(key)
     }
   }
-}
-
-// The numbers of a star's shells that the save says anything of.
-pub fn Progress.numbers_of(self, star: Star) -> Set<Number> {
-  claim every number: Number {
-    if @standing(Choice { star, number }) is not none { result.has(number) }
-  }
-
-  var numbers = Set<Number>()
-  keys = @shells.keys() + @entries.keys()
-  for done, key in keys {
-    invariant every number: Number {
-      if keys[..done].has(Choice { star, number }.key()) { numbers.has(number) }
-    }
-
-    if Choice.from_key(key) is some(choice) and choice.star == star { numbers.add(choice.number) }
-  }
-
-  numbers
-}
-
-// It's none for a shell that isn't listed.
-pub fn Progress.standing(self, choice: Choice) -> Standing? {
-  spec written = @entries.get(choice.key())
-  claim (result is some(:solved(_))) == (written?.is_solved == true)
-  claim if result is some(:solved(entry)) { written == entry }
-  claim if written is some(entry) and not entry.is_solved and not entry.givens.is_empty() {
-    spec (marks, givens) = (@marks(choice), parse(entry.givens))
-    if keeps(marks, givens) and marks != givens {
-      result is some(:begun(left)) and left == marks.count(mark => mark == :undecided)
-    } else {
-      result is none
-    }
-  }
-
-  entry = @entries.get(choice.key()) else Entry {}
-  if entry.is_solved { return :solved(entry) }
-  if not @shells.has(choice.key()) { return none }
-  if entry.givens.is_empty() { return :unchecked }
-  (marks, givens) = (@marks(choice), parse(entry.givens))
-  if marks == givens or not fits(marks, givens) { return none }
-  :begun(marks.count(mark => mark == :undecided))
-}
-
-// A shell whose standing can't be known until its puzzle has been set, if there is one.
-pub fn Progress.first_unchecked(self) -> Choice? {
-  for key, _ in @shells {
-    if @entries.get(key) is some(entry) and not entry.givens.is_empty() { continue }
-    if Choice.from_key(key) is some(choice) and @standing(choice) == :unchecked { return choice }
-  }
-
-  none
 }
 
 // Whether this save has lost a shell that `base` had, or has it from before a move or a link.

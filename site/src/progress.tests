@@ -1,16 +1,10 @@
+import ./choice { dwarf }
 import ./rules/puzzle { cube_puzzle }
-
-pub fn dwarf(number: Number) -> Choice { Choice { star: :dwarf, number } }
 
 // A save as an older build wrote it, which has each shell's key and marks, and no logbook.
 pub fn older_save(shells: List<(Text, Text)>) -> Text {
   "\{\"shells\": {json.encode(Map.of(shells, shell => shell))}}"
 }
-
-expect Choice.read("giant", "12") == Choice { star: :giant, number: 12 }
-expect Choice.read("sun", "999999") == Choice { star: :sun, number: 999_999 }
-expect Choice.read("moon", "12") is none and Choice.read(none, "12") is none
-expect Choice.read("sun", each("0", "-1", "1000000", "two", "")) is none
 
 test "each puzzle remembers its own marks" {
   var progress = Progress()
@@ -24,9 +18,9 @@ test "a save from an earlier visit still opens" {
   progress = json.decode<Progress>(
     `{"last_star":"sun","numbers":{"sun":12,"giant":3},"shells":{"sun-12":"#o.","giant-3":".o"}}`
   )
-  expect progress.latest() == Choice { star: :sun, number: 12 }
-  expect progress.marks(progress.latest()) == [:solid, :open, :undecided]
-  expect progress.marks(progress.latest_of(:giant)) == [:undecided, :open]
+  expect progress.older_visit() == Choice { star: :sun, number: 12 }
+  expect progress.marks(progress.older_visit()) == [:solid, :open, :undecided]
+  expect progress.marks(progress.older_visit_to(:giant)) == [:undecided, :open]
 }
 
 test "so does one whose logbook is from before links" {
@@ -51,7 +45,7 @@ test "progress agrees with a plain list of marks" (kept: List<(Star, FewNumbers,
   }
 }
 
-const first = Choice { star: :dwarf, number: 1 }
+const first = dwarf(1)
 
 // These are marks on the cube puzzle.
 table Stage | marks: Str {

@@ -1,10 +1,10 @@
 // What was saved comes back after a crash. The scripts in test/ kill a real browser.
 import test_tabs { BrowserTab, TabStorageArea, role }
+import ../choice { dwarf }
 import ../helpers {
   finish_by_keys, follow_hints, givens, open_page, read_logbook, settle, store_marks, store_save,
   stored_progress, wedge,
 }
-import ../progress { dwarf }
 import ../setter { set_puzzle }
 
 with test_tabs

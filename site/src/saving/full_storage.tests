@@ -1,11 +1,11 @@
 // Marks that there's no room for stay in their tab, and are saved once there is.
 import random
 import test_tabs { css, role }
+import ../choice { Number, dwarf }
 import ../helpers {
   follow_hints, givens, open_page, panel_named, status, store_marks, store_save, stored_marks,
   stored_progress, wedge,
 }
-import ../progress { Number, dwarf }
 import ../rules/game { Game }
 import ../rules/marks { Mark, spell }
 import ../setter { set_puzzle }

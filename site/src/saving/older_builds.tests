@@ -1,10 +1,11 @@
 // An older build's save is carried on, even if one of its tabs is still open.
 import test_tabs { open_blank_tab }
+import ../choice { dwarf }
 import ../helpers {
   dwarfs, finish_by_keys, givens, open_older_save, open_page, read_logbook, settle, store_save,
   stored_progress, stored_save, wedge,
 }
-import ../progress { dwarf, older_save }
+import ../progress { older_save }
 import ../rules/marks { spell }
 import ../setter { set_puzzle }
 

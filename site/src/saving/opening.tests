@@ -1,10 +1,10 @@
 // Opening a shell brings back its marks, and writes none.
 import test_tabs { BrowserTab, css }
+import ../choice { dwarf }
 import ../helpers {
   dwarfs, finish_by_keys, givens, notices, open_page, read_logbook, settle, store_marks, store_save,
   stored_save, verdict, wedge,
 }
-import ../progress { dwarf }
 
 with test_tabs
 

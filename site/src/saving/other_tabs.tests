@@ -1,8 +1,8 @@
 // Tabs that share a save follow each other's moves, even those that they didn't hear of.
 import random
 import test_tabs { BrowserTab }
+import ../choice { dwarf }
 import ../helpers { Build, givens, open_page, status, store_marks, stored_marks, wedge }
-import ../progress { dwarf }
 import ../rules/marks { Mark, parse, spell }
 
 with test_tabs

@@ -4,9 +4,10 @@ import storage
 import worker
 import widgets/dialog
 import widgets/toasts
+import ../choice { Choice, Number }
 import ../link { plain_query, read_marks }
 import ../logbook { has_unsolved, next_unsolved }
-import ../progress { Cause, Choice, Number, Progress }
+import ../progress { Cause, Progress }
 import ../rules/game { Game }
 import ../rules/hint { Hint, hint_for }
 import ../rules/marks { Mark, fits }

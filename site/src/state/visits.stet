@@ -1,6 +1,7 @@
 // Which shells were last open. Each fact has a key of its own, outside the save, so that opening a
 // shell never writes back anything that it has read.
-import ../progress { Choice, Progress }
+import ../choice { Choice }
+import ../progress { Progress }
 import ../setter { Star }
 
 const star_key = "last-star"
@@ -15,12 +16,12 @@ fn recall(key: Str) -> Text? {
 }
 
 // An older build kept its visits in the save, which stands in until there's a newer one.
-pub fn latest(older: Progress) -> Choice {
-  latest_of(Star.from_name(recall(star_key) else "") else older.latest().star, older)
+pub fn latest(progress: Progress) -> Choice {
+  latest_of(Star.from_name(recall(star_key) else "") else progress.older_visit().star, progress)
 }
 
-pub fn latest_of(star: Star, older: Progress) -> Choice {
-  Choice.read(star.name, recall(shell_key(star))) else older.latest_of(star)
+pub fn latest_of(star: Star, progress: Progress) -> Choice {
+  Choice.read(star.name, recall(shell_key(star))) else progress.older_visit_to(star)
 }
 
 pub fn note(choice: Choice) {

@@ -2,10 +2,10 @@
 import browser
 import vectors { Vec2 }
 import extra/gestures
+import ../choice { Choice }
 import ../paint/bands { Focus, paint_bands }
 import ../paint/shell { Look, paint_shell }
 import ../paint/strokes { fresh_pen }
-import ../progress { Choice }
 import ../space/camera { Camera, Lens }
 import ../state/motion { camera_for }
 import ../state/play

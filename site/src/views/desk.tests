@@ -1,10 +1,10 @@
 import test_tabs { BrowserTab, css, wait }
+import ../choice { Choice, Number, dwarf }
 import ../helpers {
   Build, ball, board, camera_of, click_panel, edge_color, finish_by_clicks, finish_by_keys,
   follow_hints, givens, has_tick, open_page, open_saved, painted_mark, painted_shell, settle,
   solution, status, store_marks, store_save, stored_save, verdict, wedge,
 }
-import ../progress { Choice, Number, dwarf }
 import ../rules/game { Game }
 import ../rules/hint { hint_for }
 import ../rules/marks { spell }

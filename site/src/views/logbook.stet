@@ -1,8 +1,8 @@
 // The shells that have been begun or solved, star by star.
 import icons { Icon }
 import widgets/dialog { Dialog }
+import ../choice { Choice, last_number }
 import ../logbook { describe, heading, read_number, rows_of }
-import ../progress { Choice, last_number }
 import ../setter { Star }
 import ../state/keys
 import ../state/play

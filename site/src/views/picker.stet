@@ -1,6 +1,6 @@
 // Chooses a star, and one of its numbered puzzles.
 import icons { Icon }
-import ../progress { last_number }
+import ../choice { last_number }
 import ../setter { Star }
 import ../state/play
 

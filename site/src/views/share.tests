@@ -1,10 +1,10 @@
 import test_tabs { BrowserTab, css, role, wait }
+import ../choice { Choice, dwarf }
 import ../helpers {
   Build, board, camera_of, dwarfs, finish_by_keys, follow_hints, givens, has_tick, link_a, notices,
   open_page, painted_shell, panel_named, press_at, read_logbook, settle, solution, status,
   store_marks, store_save, stored_progress, stored_save, verdict,
 }
-import ../progress { Choice, dwarf }
 import ../setter { set_puzzle }
 
 with test_tabs

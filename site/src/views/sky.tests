@@ -1,9 +1,9 @@
 import test_tabs { BrowserTab, TestColor, css, wait }
+import ../choice { Choice, dwarf }
 import ../helpers {
   Build, board, click_panel, open_page, open_saved, settle, solution, status, store_marks,
 }
 import ../paint/worlds { SkyTime, World, pixel_of, world_at }
-import ../progress { Choice, dwarf }
 import ../rules/marks { spell }
 import ../setter { Star, System, set_puzzle }
 import ../space/camera { Camera }
