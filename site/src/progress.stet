@@ -3,11 +3,11 @@ import json { Json }
 import ./choice { Choice, Number }
 import ./entry { Entry, remembers }
 import ./rules/game { Game }
-import ./rules/marks { Mark, fits, keeps, parse, spell }
+import ./rules/marks { Mark, fits, keeps, keeps_all, parse, spell }
 import ./rules/puzzle { Puzzle }
 import ./setter { Star }
 
-part standings
+part merge, standings
 
 // What changed a shell's marks. Undo and Redo are its history, and can bring back a link's marks.
 pub type Cause = hand | history | link
@@ -56,12 +56,6 @@ pub fn Progress.marks(self, choice: Choice) -> List<Mark> {
 fn Progress.moves_on(self, key: Str) -> Size { @moves.get(key) else 0 }
 
 fn Progress.keep(edit self, choice: Choice, marks: [Mark]) { @shells[choice.key()] = spell(marks) }
-
-// Whether both have a shell, and this has every mark on it that `other` has.
-fn Progress.has_all_of(self, key: Str, other: Progress) -> Bool {
-  (some(ours), some(theirs)) = (@shells.get(key), other.shells.get(key)) else return false
-  fits(parse(ours), parse(theirs))
-}
 
 // The shell's entry, once its saved marks have been checked against its puzzle.
 pub fn Progress.entry_for(self, choice: Choice, puzzle: Puzzle) -> Entry {
@@ -120,7 +114,7 @@ pub fn Progress.record(edit self, choice: Choice, game: Game, cause: Cause = :ha
   if cause == :link and not entry.is_solved { entry.is_linked = true }
   if cause == :hand and game.is_solved() { entry.is_solved = true }
   @entries[choice.key()] = entry
-  if cause != :link or not fits(game.marks, Game(game.puzzle, @marks(choice)).marks) {
+  if cause != :link or not keeps_all(game.marks, Game(game.puzzle, @marks(choice)).marks) {
     @moves[choice.key()] = @moves_on(choice.key()) + 1
   }
 
@@ -155,147 +149,4 @@ spec fn changes_only(choice: Choice, later: Progress, progress: Progress) -> Boo
         and later.entries.get(key) == progress.entries.get(key)
     }
   }
-}
-
-// Whether this save has lost a shell that `base` had, or has it from before a move or a link.
-fn Progress.is_behind(self, key: Str, base: Progress) -> Bool {
-  marks = base.shells.get(key) else return false
-  if not @shells.has(key) { return true }
-  if not @counts_moves { return false }
-  if @moves_on(key) != base.moves_on(key) { return @moves_on(key) < base.moves_on(key) }
-  @shells.get(key) != marks and base.has_all_of(key, self)
-}
-
-// Whether a link, which nobody was asked about, would cost this tab a mark that it hasn't saved.
-fn Progress.is_overrun(self, key: Str, newest: Progress, base: Progress) -> Bool {
-  newest.counts_moves
-    and newest.moves_on(key) <= base.moves_on(key) < @moves_on(key)
-    and not newest.has_all_of(key, self)
-}
-
-// Whether this save lacks any mark, solve or hint that was saved before it.
-pub fn Progress.has_lost(self, earlier: Progress) -> Bool {
-  claim result == (not remembers_all(self, earlier) or any key: Text { @is_behind(key, earlier) })
-
-  earlier.shells.any((key, _) => @is_behind(key, earlier))
-    or earlier.entries.any((key, entry) => not (@entries.get(key)?.covers(entry) else false))
-}
-
-// Makes this tab's changes to the save `base` again, on the `newest` one, and puts back whatever
-// that has lost. Where another tab has changed the same shell, its version wins, but the logbook
-// has what both tabs have done.
-pub fn Progress.redone_on(self, newest: Progress, base: Progress) -> Progress {
-  // Whatever has become of the save, this tab loses no shell.
-  claim every key, _ in @shells { result.shells.has(key) }
-
-  // Nor does a save that has fewer of a shell's moves take any back.
-  claim every key, marks in @shells {
-    if newest.counts_moves and base.shells.has(key) and newest.moves_on(key) < base.moves_on(key) {
-      result.shells.get(key) == marks and result.moves_on(key) >= @moves_on(key)
-    }
-  }
-
-  // Another tab's move is never erased.
-  claim every key, marks in newest.shells {
-    if base.shells.get(key) != marks
-        and (not newest.counts_moves or newest.moves_on(key) > base.moves_on(key)) {
-      result.shells.get(key) == marks
-    }
-  }
-
-  // Nor is anything else that it has saved since, but for a link that overran a mark here.
-  claim every key, marks in newest.shells {
-    if base.shells.get(key) != marks and not newest.is_behind(key, base) {
-      result.shells.get(key) == marks or @is_overrun(key, newest, base)
-    }
-  }
-
-  // Where no other tab has made a move, every mark of this tab's unsaved moves is kept.
-  claim every key, marks in @shells {
-    if newest.counts_moves and newest.moves_on(key) <= base.moves_on(key) < @moves_on(key) {
-      result.shells.get(key) is some(kept) and keeps(parse(kept), parse(marks))
-    }
-  }
-
-  // This tab's unsaved marks are kept exactly, unless another tab has saved that same shell.
-  claim every key, marks in @shells {
-    if base.shells.get(key) != marks
-        and (not newest.shells.has(key) or newest.shells.get(key) == base.shells.get(key)) {
-      result.shells.get(key) == marks
-    }
-  }
-
-  // A shell that this tab hasn't changed, and the save hasn't lost, is just as it's saved.
-  claim every key: Text {
-    if @shells.get(key) == base.shells.get(key)
-        and @moves_on(key) == base.moves_on(key)
-        and not newest.is_behind(key, base) {
-      result.shells.get(key) == newest.shells.get(key)
-    }
-  }
-
-  // Whichever version wins, neither tab's solves or hints are forgotten.
-  claim remembers_all(result, self) and remembers_all(result, newest)
-
-  // Nor is any made up: a shell is solved only if a tab solved it, and has the larger count.
-  claim every key, entry in result.entries {
-    if entry.is_solved {
-      @entries.get(key)?.is_solved == true or newest.entries.get(key)?.is_solved == true
-    }
-  }
-
-  claim every key, ours in @entries {
-    if ours.hints is some(count) and newest.entries.get(key)?.hints is some(theirs) {
-      result.entries.get(key)?.hints == max(count, theirs)
-    }
-  }
-
-  // An older build may have shown any number of hints on a shell that it has marked.
-  claim every key, entry in result.entries {
-    if newest.has_older_marks(key, base) { entry.is_solved or entry.hints is none }
-  }
-
-  var entries = newest.entries
-  for key, ours in @entries {
-    entries[key] = if newest.entries.get(key) is some(theirs) {
-      ours.joined(theirs)
-    } else if newest.has_older_marks(key, base) and not ours.is_solved {
-      Entry {}
-    } else {
-      ours
-    }
-  }
-
-  var shells = newest.shells, moves = newest.moves_after(base)
-  for key, marks in @shells {
-    if newest.wins(key, self, base) { continue }
-    shells[key] = marks
-
-    // This tab's unsaved moves come after any that other tabs have made and taken back.
-    count = @moves_on(key) + max((moves.get(key) else 0) - base.moves_on(key), 0)
-    if count > 0 { moves[key] = count }
-  }
-
-  Progress { ..newest, shells, entries, moves, counts_moves: true }
-}
-
-// Whether this save's version of a shell replaces `ours`.
-fn Progress.wins(self, key: Str, ours: Progress, base: Progress) -> Bool {
-  @has_news(key, base) and not ours.is_overrun(key, self, base)
-}
-
-// Whether another tab has marked this shell since `base`.
-fn Progress.has_news(self, key: Str, base: Progress) -> Bool {
-  @shells.has(key) and @shells.get(key) != base.shells.get(key) and not @is_behind(key, base)
-}
-
-// Whether a tab of an older build, which saves no entries, has marked this shell since `base`.
-fn Progress.has_older_marks(self, key: Str, base: Progress) -> Bool {
-  not @entries.has(key) and @has_news(key, base)
-}
-
-// Each shell's count of moves. Whatever an older build has done to one since `base` is one move.
-fn Progress.moves_after(self, base: Progress) -> Map<Text, Size> {
-  if @counts_moves { return @moves }
-  Map.of(@shells.keys(), key => (key, base.moves_on(key) + Int(@has_news(key, base))))
 }

@@ -13,12 +13,19 @@ pub spec fn keeps(later: [Mark], marks: [Mark]) -> Bool {
     and every i in 0..marks.size { marks[i] == :undecided or later[i] == marks[i] }
 }
 
+// Whether going from `marks` to `later` would take away or change none of them.
+pub fn keeps_all(later: [Mark], marks: [Mark]) -> Bool {
+  claim result == keeps(later, marks)
+
+  later.size == marks.size
+    and every at in 0..later.size { marks[at] is :undecided or later[at] == marks[at] }
+}
+
 // Whether these marks can have come from a puzzle with these givens.
 pub fn fits(marks: [Mark], givens: [Mark]) -> Bool {
   claim result == keeps(marks, givens)
 
-  marks.size == givens.size
-    and every at in 0..marks.size { givens[at] is :undecided or marks[at] == givens[at] }
+  keeps_all(marks, givens)
 }
 
 // `finished` is one way to decide all that `marks` leaves undecided.

@@ -10,7 +10,7 @@ import ../logbook { has_unsolved, next_unsolved }
 import ../progress { Cause, Progress }
 import ../rules/game { Game }
 import ../rules/hint { Hint, hint_for }
-import ../rules/marks { Mark, fits }
+import ../rules/marks { Mark, keeps_all }
 import ../setter { Star, set_puzzle }
 import ./focus
 import ./spare
@@ -34,7 +34,7 @@ live writer = storage.slot<Progress?>("sun-shell", none, area: :unsent)
 live replaced = storage.slot("sun-shell.replaced", Progress(), area: :unsent)
 
 // All that's known to have been saved, even if storage has since lost it.
-var last_saved = @replaced.value.redone_on(@saved.value, @replaced.value)
+var last_saved = @replaced.value.followed_by(@saved.value)
 
 // The same, with whatever this tab hasn't yet managed to save.
 pub var progress = @last_saved
@@ -129,11 +129,11 @@ fn take_up_link(letters: Str) {
     return
   }
 
-  if not fits(marks, @game.marks) {
+  if not keeps_all(marks, @game.marks) {
     if await ask_about_link() { move(game => game.take_up(marks), cause: :link) }
   } else {
     // The move reads the save again, so it has the last word on whether the link only adds marks.
-    move(game => if fits(marks, game.marks) { game.take_up(marks) }, cause: :link)
+    move(game => if keeps_all(marks, game.marks) { game.take_up(marks) }, cause: :link)
   }
 }
 
@@ -224,7 +224,7 @@ fn take_in(newest: Progress) {
   // The game may outlast the marks that it was opened from, which may be an older build's.
   @progress.check(@choice, @system.puzzle)
   @progress = @progress.redone_on(newest, @last_saved)
-  @last_saved = @last_saved.redone_on(newest, @last_saved)
+  @last_saved = @last_saved.followed_by(newest)
   marks = @progress.marks(@choice)
   if marks.is_empty() or marks == @game.marks { return }
   @game = Game(@system.puzzle, marks)
