@@ -6,10 +6,10 @@ import widgets/shortcuts
 import widgets/toasts { ToastList }
 import ./rules/game { Game }
 import ./rules/marks { keeps }
+import ./state/dialogs
 import ./state/keys
 import ./state/play
 import ./state/presses
-import ./state/sharing
 import ./views/board { Board }
 import ./views/clues { Clues }
 import ./views/desk { Desk }
@@ -42,10 +42,10 @@ view Page() {
     <header>
       <h1>"Windows in the Sun Shell"</h1>
       <Picker/>
-      <button class="ghost logbook-button" aria-label="Logbook" on.click={keys.show_logbook(true)}>
+      <button class="ghost logbook-button" aria-label="Logbook" on.click={dialogs.show(:logbook)}>
         <Icon name={icons.book_open}/><span>"Logbook"</span>
       </button>
-      <button class="ghost help-button" aria-label="How to play" on.click={keys.show_help(true)}>
+      <button class="ghost help-button" aria-label="How to play" on.click={dialogs.show(:help)}>
         <Icon name={icons.circle_question_mark}/><span>"How to play"</span>
       </button>
     </header>
@@ -66,9 +66,9 @@ view Page() {
         <figcaption>"The far side, seen through the shell"</figcaption>
       </figure>
     </aside>
-    if keys.is_help_open { <Help/> }
-    if keys.is_logbook_open { <Logbook/> }
-    if sharing.uncopied is some(address) { <UncopiedLink address={address}/> }
+    if dialogs.is_open(:help) { <Help/> }
+    if dialogs.is_open(:logbook) { <Logbook/> }
+    if dialogs.is_open(:uncopied_link) { <UncopiedLink/> }
     <dialog.ConfirmDialog/>
     <ToastList/>
   </div>

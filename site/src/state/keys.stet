@@ -1,6 +1,7 @@
 // What the keyboard does. The help sheet lists these same commands.
 import widgets/shortcuts { Command }
 import ../space/point { point }
+import ./dialogs
 import ./motion
 import ./play
 import ./sharing
@@ -34,20 +35,11 @@ pub const commands: List<Command<Order>> = [
   Command { id: :redo, label: "Redo", keys: "mod+shift+z" },
 ]
 
-pub var is_help_open = false
-
-pub fn show_help(is_open: Bool) { @is_help_open = is_open }
-
-pub var is_logbook_open = false
-
-pub fn show_logbook(is_open: Bool) { @is_logbook_open = is_open }
-
 // How far one press of an arrow turns the shell, in radians.
 pub const arrow_turn = 0.4
 
 pub fn obey(order: Order, is_repeat: Bool) {
-  // A dialog keeps its keys to itself, but only while the focus is in it.
-  if @is_logbook_open or play.is_asking { return }
+  if dialogs.are_keys_paused { return }
 
   planets = play.system.orbits.size
   match order {
@@ -61,8 +53,8 @@ pub fn obey(order: Order, is_repeat: Bool) {
     :hint => if not is_repeat { motion.press_hint() }
     :undo => play.undo()
     :redo => play.redo()
-    :help => show_help(true)
-    :logbook => show_logbook(true)
+    :help => dialogs.show(:help)
+    :logbook => dialogs.show(:logbook)
     :copy_link => if not is_repeat { sharing.copy_link() }
   }
 }

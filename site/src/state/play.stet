@@ -12,6 +12,7 @@ import ../rules/game { Game }
 import ../rules/hint { Hint, hint_for }
 import ../rules/marks { Mark, keeps_all }
 import ../setter { Star, set_puzzle }
+import ./dialogs
 import ./focus
 import ./spare
 import ./visits
@@ -137,10 +138,8 @@ fn take_up_link(letters: Str) {
   }
 }
 
-pub var is_asking = false
-
 fn ask_about_link() -> Bool {
-  @is_asking = true
+  dialogs.show(:link_question)
   is_agreed = await dialog.confirm(
     "This link would replace your marks on this shell.",
     accept: "Use the link's",
@@ -148,7 +147,7 @@ fn ask_about_link() -> Bool {
     is_destructive: true,
   )
 
-  @is_asking = false
+  dialogs.close(:link_question)
   is_agreed
 }
 

@@ -1,5 +1,6 @@
 // Keeps the second half of a double click or tap from reaching what a dialog had covered.
 import browser
+import ./dialogs
 
 // A second press comes within this many milliseconds of the first, and a finger's width of it.
 const double_time = 500.0
@@ -13,8 +14,6 @@ var last_in_dialog: Lift? = none
 // Whether the press that's under way was meant for a dialog.
 var is_for_dialog = false
 
-fn has_dialog() -> Bool { document.query_selector("dialog[open]") is not none }
-
 // Whatever acts on `pointerdown`, and not on a click, has to ask this itself.
 pub fn is_second(event: PointerEvent) -> Bool {
   first = @last_in_dialog else return false
@@ -23,10 +22,10 @@ pub fn is_second(event: PointerEvent) -> Bool {
     and (event.client_y - first.y).abs() <= double_reach
 }
 
-pub fn press(event: PointerEvent) { @is_for_dialog = has_dialog() or is_second(event) }
+pub fn press(event: PointerEvent) { @is_for_dialog = dialogs.is_any_open or is_second(event) }
 
 pub fn lift(event: PointerEvent) {
-  if has_dialog() {
+  if dialogs.is_any_open {
     @last_in_dialog = Lift { x: event.client_x, y: event.client_y, time: event.time_stamp }
   }
 }
@@ -42,7 +41,7 @@ pub fn hold_back_clicks() {
 }
 
 fn hold_back(event: browser.Event) {
-  if @is_for_dialog and not has_dialog() {
+  if @is_for_dialog and not dialogs.is_any_open {
     event.stop_propagation()
     event.prevent_default()
   }

@@ -2,12 +2,11 @@
 import browser
 import widgets/toasts
 import ../link { query_for }
+import ./dialogs
 import ./play
 
-// The link that the browser wouldn't copy, while it's shown to be copied by hand.
-pub var uncopied: Text? = none
-
-pub fn put_away() { @uncopied = none }
+// The last link that the browser wouldn't copy, which a dialog shows to be copied by hand.
+pub var uncopied = ""
 
 pub action copy_link() {
   restart if running
@@ -18,5 +17,6 @@ pub action copy_link() {
     toasts.show("Link copied.", kind: :success)
   } else {
     @uncopied = address
+    dialogs.show(:uncopied_link)
   }
 }

@@ -2,6 +2,7 @@ import widgets/dialog { Dialog }
 import widgets/shortcuts
 import ../rules/daylight { measure }
 import ../rules/marks { parse }
+import ../state/dialogs
 import ../state/keys
 import ./key { Key }
 import ./strip { Strip }
@@ -9,7 +10,7 @@ import ./strip { Strip }
 const example = parse("##o###oo#oo##")
 
 pub view Help() {
-  <Dialog class="help" aria-label="How to play" on.close={keys.show_help(false)}>
+  <Dialog class="help" aria-label="How to play" on.close={dialogs.close(:help)}>
     <h2 tabindex="-1" autofocus>"How to play"</h2>
     <p>
       "We're closing our sun in a shell, and every planet has been promised its share of daylight. "
@@ -46,7 +47,7 @@ pub view Help() {
       <shortcuts.Sheet commands={keys.commands}/>
     </details>
     <footer>
-      <button class="primary" on.click={keys.show_help(false)}>"Back to the shell"</button>
+      <button class="primary" on.click={dialogs.close(:help)}>"Back to the shell"</button>
     </footer>
   </Dialog>
 }

@@ -4,19 +4,19 @@ import widgets/dialog { Dialog }
 import ../choice { Choice, last_number }
 import ../logbook { describe, heading, read_number, rows_of }
 import ../setter { Star }
-import ../state/keys
+import ../state/dialogs
 import ../state/play
 
 fn go_to(choice: Choice) {
   play.open(choice)
-  keys.show_logbook(false)
+  dialogs.close(:logbook)
 }
 
 pub view Logbook() {
-  <Dialog class="logbook" aria-label="Logbook" on.close={keys.show_logbook(false)}>
+  <Dialog class="logbook" aria-label="Logbook" on.close={dialogs.close(:logbook)}>
     <header>
       <h2 tabindex="-1" autofocus>"Logbook"</h2>
-      <button class="ghost icon" aria-label="Close" on.click={keys.show_logbook(false)}>
+      <button class="ghost icon" aria-label="Close" on.click={dialogs.close(:logbook)}>
         <Icon name={icons.x}/>
       </button>
     </header>

@@ -2,6 +2,7 @@
 import browser
 import icons { Icon }
 import widgets/dialog { Dialog }
+import ../state/dialogs
 import ../state/sharing
 
 pub view CopyLink() {
@@ -10,12 +11,14 @@ pub view CopyLink() {
   </button>
 }
 
-pub view UncopiedLink(address: Str) {
-  <Dialog class="uncopied" aria-label="Link to this shell" on.close={sharing.put_away()}>
+pub view UncopiedLink() {
+  <Dialog class="uncopied" aria-label="Link to this shell" on.close={dialogs.close(:uncopied_link)}>
     <label>
       "Your browser wouldn't copy the link. You can copy it from here."
-      <textarea readonly autofocus value={address} on.mount={element.select()}></textarea>
+      <textarea readonly autofocus value={sharing.uncopied} on.mount={element.select()}></textarea>
     </label>
-    <footer><button class="primary" on.click={sharing.put_away()}>"Done"</button></footer>
+    <footer>
+      <button class="primary" on.click={dialogs.close(:uncopied_link)}>"Done"</button>
+    </footer>
   </Dialog>
 }
