@@ -1,56 +1,33 @@
 // The puzzle that's on the screen, and what the player has done to it.
 import router
-import storage
-import worker
 import widgets/dialog
 import widgets/toasts
 import ../choice { Choice, Number }
 import ../link { plain_query, read_marks }
 import ../logbook { has_unsolved, next_unsolved }
-import ../progress { Cause, Progress }
+import ../progress { Cause }
 import ../rules/game { Game }
 import ../rules/hint { Hint, hint_for }
 import ../rules/marks { Mark, keeps_all }
 import ../setter { Star, set_puzzle }
 import ./dialogs
 import ./focus
-import ./spare
+import ./save { keeper }
 import ./visits
 
-// Only `:unsent` outlasts a crash. A save that an older build left in `:local` is its first value.
-live older_save = storage.slot("sun-shell", Progress())
-
-// A slot stops following other tabs once its save has failed. So one reads, and another writes.
-live saved = storage.slot(
-  "sun-shell",
-  @older_save.value.as_start(),
-  area: :unsent,
-  on.outside_change: catch_up(),
+pub live save = keeper(
+  // The game may outlast the marks that it was opened from, which may be an older build's.
+  on.merging: @save.check(@choice, @system.puzzle),
+  on.merged: follow_save(),
 )
-
-// A slot won't write its default over a damaged save, so this one's isn't the empty save.
-live writer = storage.slot<Progress?>("sun-shell", none, area: :unsent)
-
-// A tab that still has an older build drops the logbook when it saves, and Stet leaves it here.
-live replaced = storage.slot("sun-shell.replaced", Progress(), area: :unsent)
-
-// All that's known to have been saved, even if storage has since lost it.
-var last_saved = @replaced.value.followed_by(@saved.value)
-
-// The same, with whatever this tab hasn't yet managed to save.
-pub var progress = @last_saved
-
-// An older build's save only counts until there's one of this build's.
-live is_damaged = @saved.is_unreadable or (@saved.found is none and @older_save.is_unreadable)
-var has_reported_damage = false
 
 fn addressed() -> Choice? { Choice.read(router.query("star"), router.query("shell")) }
 
-pub var choice = addressed() else visits.latest(@progress)
+pub var choice = addressed() else visits.latest(@save.progress)
 pub var system = set_puzzle(@choice.star, @choice.number)
-pub var game = Game(@system.puzzle, @progress.marks(@choice))
+pub var game = Game(@system.puzzle, @save.progress.marks(@choice))
 pub live is_solved = @game.is_solved()
-pub live entry = @progress.entry_for(@choice, @system.puzzle)
+pub live entry = @save.progress.entry_for(@choice, @system.puzzle)
 pub live strays = @game.puzzle.plan.joins.strays(@game.marks)
 
 // The page's remarks on what the player did, which go when the shell changes.
@@ -98,10 +75,12 @@ pub fn cycle(panel: Size, is_backward: Bool) {
 }
 
 pub fn ask_for_hint() {
-  @saved.read_again()
-  found = hint_for(@game) else return
-  @progress.count_hint(@choice, @system.puzzle)
-  save()
+  found = @save.change(progress => {
+    next = try hint_for(@game)
+    progress.count_hint(@choice, @system.puzzle)
+    some(next)
+  }) else return
+
   clear_remarks()
   @hint = found
   choose_band(found.band() else @chosen_band, hinted: found.panel())
@@ -151,108 +130,49 @@ fn ask_about_link() -> Bool {
   is_agreed
 }
 
-// The whole shell is saved, so a move starts from the newest save, even if this tab missed it.
-// Returns whether the move changed any mark.
+// A move starts from the newest saved marks, and saves whatever is waiting even if it changes none.
+// Returns whether it changed any.
 fn move(make_move: fn(edit Game), cause: Cause = :hand) -> ignorable Bool {
-  @saved.read_again()
-  before = @game.marks
-  make_move(edit @game)
-  has_changed = @game.marks != before
-  if has_changed {
+  @save.change(progress => {
+    before = @game.marks
+    make_move(edit @game)
+    if @game.marks == before { return some(false) }
     clear_remarks()
-    @progress.record(@choice, @game, cause)
-  }
-
-  save()
-  has_changed
-}
-
-// This replaces the whole save, so `@saved.read_again()` has to come before any change.
-fn save() {
-  visits.save()
-  if @is_damaged {
-    report_damage()
-  } else if @progress == @saved.value and not @writer.has_failed {
-    return
-  }
-
-  @writer.set(@progress)
-  @saved.read_again()
-  keep_spare()
-}
-
-action keep_spare() {
-  restart if running
-
-  // The spare copy may have what the save lacks, until that's been taken in and saved.
-  await until @has_recovered
-  if not @writer.has_failed {
-    await spare.keep(Storage.get(:unsent, "sun-shell") else return)
-  }
-}
-
-var has_recovered = false
-
-// If there's no room for what a crash took, the save fails, and the notice says so.
-task recover_from_crash {
-  if await spare.recover() is some(lost) {
-    @saved.read_again()
-    take_in(lost)
-    if @saved.value.has_lost(@last_saved) { save() }
-  }
-
-  @has_recovered = true
-}
-
-// The slot sets the damaged text aside when it saves, which may take many tries if storage is full.
-fn report_damage() {
-  if @has_reported_damage { return }
-  @has_reported_damage = true
-  text = "Your saved marks couldn't be read, so the shells start afresh."
-  toasts.show(text, kind: :warning, duration: 0s)
-}
-
-// Follows the save, and puts back what it has lost. One that's damaged or gone waits for a move.
-fn catch_up() {
-  take_in(@saved.value)
-  if @saved.found is some(found) and found.has_lost(@last_saved) { save() }
+    progress.record(@choice, @game, cause)
+    some(true)
+  }) == true
 }
 
 // Takes up the marks that another tab has made. Undo starts afresh, or it would erase them.
-fn take_in(newest: Progress) {
-  // The game may outlast the marks that it was opened from, which may be an older build's.
-  @progress.check(@choice, @system.puzzle)
-  @progress = @progress.redone_on(newest, @last_saved)
-  @last_saved = @last_saved.followed_by(newest)
-  marks = @progress.marks(@choice)
+fn follow_save() {
+  marks = @save.progress.marks(@choice)
   if marks.is_empty() or marks == @game.marks { return }
   @game = Game(@system.puzzle, marks)
   clear_remarks()
 }
 
-pub fn open_star(star: Star) { open(visits.latest_of(star, @progress)) }
+pub fn open_star(star: Star) { open(visits.latest_of(star, @save.progress)) }
 
 // Goes on or back by this many puzzles.
 pub fn step(count: Int) {
   open(Choice { ..@choice, number: Number.of(@choice.number + count) else return })
 }
 
-pub live can_build_another = has_unsolved(@progress, @system, @choice.number)
+pub live can_build_another = has_unsolved(@save.progress, @system, @choice.number)
 
 pub fn build_another() {
-  @saved.read_again()
-  open(Choice { ..@choice, number: next_unsolved(@progress, @system, @choice.number) else return })
+  number = next_unsolved(@save.newest(), @system, @choice.number) else return
+  open(Choice { ..@choice, number })
 }
 
 pub fn open(next: Choice) {
   if next == @choice { return }
 
   // Setting a puzzle takes so long that another tab may have saved by the end, so this goes first.
-  @saved.read_again()
-  if @is_damaged or @writer.has_failed { save() }
+  @save.retry()
   @choice = next
   @system = set_puzzle(next.star, next.number)
-  @game = Game(@system.puzzle, @progress.marks(next))
+  @game = Game(@system.puzzle, @save.progress.marks(next))
   @chosen_band = 0
   @hovered = none
   clear_remarks()
@@ -265,38 +185,12 @@ task note_visit {
 
   visits.note(@choice)
   linked = if addressed() == @choice { router.query("marks") } else { none }
-  if linked is not none or @is_damaged { await wait_for_recovery() }
-  @saved.read_again()
-  if @is_damaged {
-    save()
-
-    // Open tabs now put their marks back, and a link has to know of those.
-    if linked is not none { await sleep(500ms) }
+  if linked is some(letters) {
+    await @save.gather_marks()
+    await take_up_link(letters)
+  } else {
+    await @save.set_damage_aside()
   }
 
-  if linked is some(letters) { await take_up_link(letters) }
   router.replace(plain_query(@choice))
-}
-
-// The wait also lets the tab hear what others saved while it was busy. The limit is in case the
-// browser never answers.
-fn wait_for_recovery() {
-  await race(() => await until @has_recovered, () => await sleep(3s))
-}
-
-live unchecked = @progress.first_unchecked()
-
-// An older save's puzzles are set off the page's thread, since a few blue giants would freeze it.
-// What's found waits for the next move's save, as one of its own could cross with another tab's.
-task check_older_shells {
-  restart on @unchecked
-
-  older = @unchecked else return
-  puzzle = await worker.run(() => set_puzzle(older.star, older.number).puzzle) else {
-    // The worker's script couldn't be loaded, so the page does the work, with a rest each time.
-    await sleep(500ms)
-    set_puzzle(older.star, older.number).puzzle
-  }
-
-  @progress.check(older, puzzle)
 }

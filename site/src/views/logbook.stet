@@ -56,7 +56,7 @@ view GoTo() {
 }
 
 view Chapter(star: Star) {
-  live rows = rows_of(play.progress, star)
+  live rows = rows_of(play.save.progress, star)
 
   <section class="star-{star.name}">
     <h3>{heading(star, @rows)}</h3>
