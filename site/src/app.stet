@@ -8,6 +8,7 @@ import ./rules/game { Game }
 import ./rules/marks { keeps }
 import ./state/dialogs
 import ./state/keys
+import ./state/links
 import ./state/play
 import ./state/presses
 import ./views/board { Board }
@@ -25,6 +26,21 @@ const config = site.Config { base: "./" }
 // No link takes away or changes a mark, unless the player has agreed.
 claim before Game.take_up(shown, linked) {
   keeps(linked, shown.marks) or dialog.confirm returned true
+}
+
+// A link has to know of all the marks that it would replace, and it stays in the address until any
+// question about them has been answered.
+task arrive_at_shell {
+  restart on play.choice
+
+  if links.letters_in_address() is some(letters) {
+    await play.save.gather_marks()
+    await links.open(letters)
+  } else {
+    await play.save.set_damage_aside()
+  }
+
+  links.show_plain_address()
 }
 
 view Page() {

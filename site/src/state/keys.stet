@@ -2,9 +2,9 @@
 import widgets/shortcuts { Command }
 import ../space/point { point }
 import ./dialogs
+import ./links
 import ./motion
 import ./play
-import ./sharing
 
 pub type Order =
   | left
@@ -55,6 +55,6 @@ pub fn obey(order: Order, is_repeat: Bool) {
     :redo => play.redo()
     :help => dialogs.show(:help)
     :logbook => dialogs.show(:logbook)
-    :copy_link => if not is_repeat { sharing.copy_link() }
+    :copy_link => if not is_repeat { links.copy_link() }
   }
 }

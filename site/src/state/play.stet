@@ -1,16 +1,12 @@
 // The puzzle that's on the screen, and what the player has done to it.
 import router
-import widgets/dialog
-import widgets/toasts
 import ../choice { Choice, Number }
-import ../link { plain_query, read_marks }
 import ../logbook { has_unsolved, next_unsolved }
 import ../progress { Cause }
 import ../rules/game { Game }
 import ../rules/hint { Hint, hint_for }
-import ../rules/marks { Mark, keeps_all }
+import ../rules/marks { Mark }
 import ../setter { Star, set_puzzle }
-import ./dialogs
 import ./focus
 import ./save { keeper }
 import ./visits
@@ -21,7 +17,7 @@ pub live save = keeper(
   on.merged: follow_save(),
 )
 
-fn addressed() -> Choice? { Choice.read(router.query("star"), router.query("shell")) }
+pub fn addressed() -> Choice? { Choice.read(router.query("star"), router.query("shell")) }
 
 pub var choice = addressed() else visits.latest(@save.progress)
 pub var system = set_puzzle(@choice.star, @choice.number)
@@ -102,37 +98,9 @@ pub fn start_over() {
   if move(game => game.start_over()) { @has_started_over = true }
 }
 
-// A link's marks are one move, so that Undo brings back any that they replace.
-fn take_up_link(letters: Str) {
-  marks = read_marks(letters, @game.puzzle.givens) else {
-    toasts.show("The marks in that link don't fit this shell.", kind: :warning, duration: 0s)
-    return
-  }
-
-  if not keeps_all(marks, @game.marks) {
-    if await ask_about_link() { move(game => game.take_up(marks), cause: :link) }
-  } else {
-    // The move reads the save again, so it has the last word on whether the link only adds marks.
-    move(game => if keeps_all(marks, game.marks) { game.take_up(marks) }, cause: :link)
-  }
-}
-
-fn ask_about_link() -> Bool {
-  dialogs.show(:link_question)
-  is_agreed = await dialog.confirm(
-    "This link would replace your marks on this shell.",
-    accept: "Use the link's",
-    decline: "Keep mine",
-    is_destructive: true,
-  )
-
-  dialogs.close(:link_question)
-  is_agreed
-}
-
 // A move starts from the newest saved marks, and saves whatever is waiting even if it changes none.
 // Returns whether it changed any.
-fn move(make_move: fn(edit Game), cause: Cause = :hand) -> ignorable Bool {
+pub fn move(make_move: fn(edit Game), cause: Cause = :hand) -> ignorable Bool {
   @save.change(progress => {
     before = @game.marks
     make_move(edit @game)
@@ -178,19 +146,8 @@ pub fn open(next: Choice) {
   clear_remarks()
 }
 
-// The address names the puzzle, so that it can be sent to a friend. It doesn't keep a link's marks,
-// or a reload would undo later moves. They stay until any question about them has been answered.
 task note_visit {
   restart on @choice
 
   visits.note(@choice)
-  linked = if addressed() == @choice { router.query("marks") } else { none }
-  if linked is some(letters) {
-    await @save.gather_marks()
-    await take_up_link(letters)
-  } else {
-    await @save.set_damage_aside()
-  }
-
-  router.replace(plain_query(@choice))
 }

@@ -3,10 +3,10 @@ import browser
 import icons { Icon }
 import widgets/dialog { Dialog }
 import ../state/dialogs
-import ../state/sharing
+import ../state/links
 
 pub view CopyLink() {
-  <button class="ghost copy-link" on.click={sharing.copy_link()}>
+  <button class="ghost copy-link" on.click={links.copy_link()}>
     <Icon name={icons.link}/>"Copy link"
   </button>
 }
@@ -15,7 +15,7 @@ pub view UncopiedLink() {
   <Dialog class="uncopied" aria-label="Link to this shell" on.close={dialogs.close(:uncopied_link)}>
     <label>
       "Your browser wouldn't copy the link. You can copy it from here."
-      <textarea readonly autofocus value={sharing.uncopied} on.mount={element.select()}></textarea>
+      <textarea readonly autofocus value={links.uncopied} on.mount={element.select()}></textarea>
     </label>
     <footer>
       <button class="primary" on.click={dialogs.close(:uncopied_link)}>"Done"</button>
