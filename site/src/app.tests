@@ -1,8 +1,8 @@
 import test_tabs { BrowserTab, css, wait }
 import ./choice { dwarf }
 import ./helpers {
-  Build, board, camera_of, click_panel, givens, lens_for, link_a, open_page, painted_mark,
-  painted_shell, press_twice, settle, status, store_marks, stored_save, wedge,
+  board, camera_of, click_panel, givens, lens_for, link_a, open_page, painted_mark, painted_shell,
+  press_twice, settle, status, store_marks, stored_save, wedge,
 }
 import ./rules/marks { Mark, spell }
 import ./setter { set_puzzle }

@@ -6,7 +6,7 @@ import ./progress { Progress, older_save }
 import ./rules/game { Game }
 import ./rules/marks { Mark }
 import ./setter { set_puzzle }
-import ./space/camera { Camera, Lens, Pixel, Turn, first_turn }
+import ./space/camera { Camera, Lens, Turn, first_turn }
 import ./space/sphere { Sphere }
 
 // The first puzzle, which is red dwarf number 1.

@@ -5,11 +5,11 @@ import random { Rng }
 import ./rules/daylight { measure }
 import ./rules/deduce { deduce }
 import ./rules/joins { Joins }
-import ./rules/marks { Mark, positions, with_mark }
+import ./rules/marks { Mark, with_mark }
 import ./rules/plan { Band, Plan }
 import ./rules/puzzle { Puzzle }
 import ./space/orbit { Orbit }
-import ./space/point { Point, on_shell, point }
+import ./space/point { on_shell, point }
 import ./space/sphere { Sphere }
 
 // The clearance is how near an orbit may come to a panel's corner, where the shell's radius is 1.

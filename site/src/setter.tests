@@ -1,6 +1,7 @@
 import codec
 import sha256 { sha256 }
 import ./rules/marks { spell }
+import ./space/point { Point }
 
 // Puzzle's claims cover whatever the setter returns, so these tests are that it does return, and
 // that its puzzles are worth playing.

@@ -2,11 +2,11 @@
 import browser
 import ../rules/marks { Mark }
 import ../setter { System }
-import ../space/camera { Camera, Pixel }
-import ../space/point { Point, on_shell, point }
+import ../space/camera { Camera }
+import ../space/point { on_shell, point }
 import ../space/sphere { Panel }
-import ./colors { Starlight, glass, metal, night, rgb, starlight, white }
-import ./strokes { Pen, fill, stroke, trace_circle, trace_polygon, use_rings }
+import ./colors { Starlight, glass, metal, night, starlight, white }
+import ./strokes { Pen, fill, stroke, trace_circle, use_rings }
 
 // How far a panel has got toward being solid, and toward being open. Each is from 0 to 1.
 pub data Look { solid: F64 = 0.0, open: F64 = 0.0 }

@@ -4,7 +4,7 @@ import random
 import ../setter { System }
 import ../space/camera { Camera }
 import ../space/point { Point, on_shell, point }
-import ./colors { Starlight, starlight }
+import ./colors { starlight }
 import ./shell { Look }
 import ./strokes { Pen, trace_circle, use_rings }
 import ./worlds { SkyTime, paint_worlds }

@@ -1,6 +1,6 @@
 // What a clue says about a band that's only partly decided.
-import ./daylight { Daylight, gives, is_dark_stretch, longest_stretch, measure }
-import ./marks { Mark, completes, filled, keeps, with_mark }
+import ./daylight { Daylight, gives, is_dark_stretch, longest_stretch }
+import ./marks { Mark, completes, filled, with_mark }
 
 pub type Breach = too_many_windows | too_few_windows | dark_too_long | no_room_for_dark
 

@@ -1,4 +1,3 @@
-import ./daylight { Daylight }
 import ./joins { circle }
 import ./marks { parse, spell }
 import ./plan { cube, cube_plan }

@@ -1,6 +1,6 @@
 // A puzzle that's fit to be played. The setter may propose anything, and this file decides.
 import ./deduce { deduce, is_stuck }
-import ./marks { Mark, keeps, positions }
+import ./marks { Mark, keeps }
 import ./plan { Plan }
 
 pub type Puzzle {

@@ -2,8 +2,8 @@
 import json
 import test_tabs { BrowserTab, TabStorageArea, css, open_blank_tab, wait }
 import ../helpers {
-  Build, dwarfs, finish_by_keys, follow_hints, givens, open_page, read_logbook, settle, status,
-  store_save, stored_marks, stored_save, wedge,
+  dwarfs, finish_by_keys, follow_hints, givens, open_page, read_logbook, settle, status, store_save,
+  stored_marks, stored_save, wedge,
 }
 import ../progress { Progress, older_save }
 

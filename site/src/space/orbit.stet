@@ -1,5 +1,5 @@
 // A planet's orbit, which is a circle around the star, and the band of panels beneath it.
-import ./point { Point, on_shell }
+import ./point { Point }
 import ./sphere { Panel, Sphere }
 
 // The planet goes counterclockwise around `axis`, and passes over `panels` in that order.

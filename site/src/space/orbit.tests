@@ -1,7 +1,7 @@
 import math { tau }
 import random
 import ../rules/plan { is_closed_ring }
-import ./point { point }
+import ./point { on_shell, point }
 
 // Follows the planet in small steps, and notes each panel that it comes over.
 fn panels_passed(sphere: Sphere, orbit: Orbit) -> List<Size> {

@@ -1,8 +1,8 @@
 import random
 import test_tabs { BrowserTab, css, role, wait }
 import ../helpers {
-  Build, givens, notices, open_page, open_saved, painted_shell, panel_named, solution, status,
-  stored_save, wedge,
+  givens, notices, open_page, open_saved, painted_shell, panel_named, solution, status, stored_save,
+  wedge,
 }
 import ../planets { Planet }
 import ../setter { Star, System, set_puzzle }

@@ -1,6 +1,6 @@
 import test_tabs { BrowserTab, TabStorageArea, becomes_true, css, role, wait }
 import ../helpers {
-  Build, dwarfs, finish_by_keys, follow_hints, has_tick, logbook_lines, open_older_save, open_page,
+  dwarfs, finish_by_keys, follow_hints, has_tick, logbook_lines, open_older_save, open_page,
   press_twice, read_logbook, settle, status, store_save, verdict, wedge,
 }
 import ../progress { older_save }

@@ -1,7 +1,7 @@
-import test_tabs { BrowserTab, TestColor, css, wait }
+import test_tabs { BrowserTab, css, wait }
 import ../choice { Choice, dwarf }
 import ../helpers {
-  Build, board, click_panel, open_page, open_saved, settle, solution, status, store_marks,
+  board, click_panel, open_page, open_saved, settle, solution, status, store_marks,
 }
 import ../paint/worlds { SkyTime, World, pixel_of, world_at }
 import ../rules/marks { spell }
